@@ -1,0 +1,58 @@
+// Reading, comparing and listing the names that people type.
+import unicode
+
+pub type BadName { name: Text }
+
+pub fn BadName.message(self) -> Text { "\"{@name}\" is not a name. A name starts with a letter." }
+
+// Spellings with the same key, such as "ada" and "Ada", are the same player.
+pub fn key(name: Str) -> Text { unicode.name_key(name) }
+
+pub fn are_same(first: Str, second: Str) -> Bool { key(first) == key(second) }
+
+pub fn starts_with_letter(word: Str) -> Bool {
+  word.char_list().first() is some(first) and unicode.is_letter(first)
+}
+
+// Reads one name, which may have several words.
+pub fn parse(text: Str) -> Text {
+  name = unicode.words(text).join(" ")
+  if not starts_with_letter(name) { fail BadName { name } }
+  name
+}
+
+fn is_joining_word(word: Str) -> Bool { word.lower_ascii() is "," | "and" | "&" | "v" | "vs" }
+
+// Where spaces separate names, every word is a name. Where commas do, "Big Sam" is one name.
+pub type Separator = spaces | commas
+
+pub fn separator_of(line: Str) -> Separator {
+  if line.has(',') { :commas } else { :spaces }
+}
+
+pub fn parse_list(text: Str, separator: Separator) -> List<Text> {
+  spaced = text.replace(",", " , ")
+  words = unicode.words(spaced)
+  var found = List<Text>()
+  for run in words.split_where(word => is_joining_word(word)) {
+    match separator {
+      :spaces => for word in run { found.push(parse(word)) }
+      :commas => if not run.is_empty() { found.push(parse(run.join(" "))) }
+    }
+  }
+
+  found
+}
+
+// Lists items as a sentence would: "Ada, Ben and Cy".
+pub fn listed(items: [Text]) -> Text {
+  if items.size < 2 { return items.join("") }
+  "{items[..items.size - 1].join(", ")} and {items[items.size - 1]}"
+}
+
+expect parse_list("Ada Ben and Cy", :spaces) == ["Ada", "Ben", "Cy"]
+expect parse_list("Big  Sam,Ada, and Zoë", :commas) == ["Big Sam", "Ada", "Zoë"]
+expect parse_list("Ada 7", :spaces) fails BadName { name: "7" }
+expect are_same("ZOË", "zoe\u{308}")
+expect listed(["Ada"]) == "Ada"
+expect listed(["Ada", "Ben", "Cy"]) == "Ada, Ben and Cy"

@@ -1,0 +1,66 @@
+// A match as somebody reports it: "Ada, Ben 3-1 Cy, Dev".
+import unicode
+import ./names
+
+pub type Goals = u32
+
+pub data Report { home: List<Text>, home_goals: Goals, away_goals: Goals, away: List<Text> }
+
+pub type Problem = bad_score | too_many_goals | empty_side | listed_twice(Text)
+
+pub fn Problem.message(self) -> Text {
+  match self {
+    :bad_score => "Put the score between the sides, like this: Ada, Ben 3-1 Cy, Dev"
+    :too_many_goals => "That is more goals than can be counted."
+    :empty_side => "Each side needs a player, like this: Ada, Ben 3-1 Cy, Dev"
+    :listed_twice(name) => "{name} is listed twice. One place each, please."
+  }
+}
+
+pub fn Report.players(self) -> List<Text> { @home + @away }
+
+pub fn Report.summary(self) -> Text {
+  "{@home.join(", ")} {@home_goals}-{@away_goals} {@away.join(", ")}"
+}
+
+// A score may be spread over several words, as "3 - 1" is.
+fn is_part_of_score(word: Str) -> Bool {
+  word.char_list().all(c => c is '0'..='9' | '-' | '–' | ':')
+}
+
+fn parse_goals(text: Str) -> Goals {
+  digits = text.trim()
+  if digits.is_empty() or not digits.bytes.all(byte => byte.is_digit()) { fail Problem.bad_score }
+  number = digits.to_int() else fail Problem.too_many_goals
+  Goals.of(number) else fail Problem.too_many_goals
+}
+
+fn parse_score(text: Str) -> (Goals, Goals) {
+  score = text.replace("–", "-").replace(":", "-")
+  (home, some(away)) = score.cut('-') else fail Problem.bad_score
+  (parse_goals(home), parse_goals(away))
+}
+
+// Whether the line is an attempt at a report, even a faulty one.
+pub fn has_score(line: Str) -> Bool { unicode.words(line).any(word => is_part_of_score(word)) }
+
+pub fn parse(line: Str) -> Report {
+  words = unicode.words(line)
+  start = words.find_where(word => is_part_of_score(word)) else fail Problem.bad_score
+  var end = start
+  while end < words.size and is_part_of_score(words[end]) { end += 1 }
+  if words[end..].any(word => is_part_of_score(word)) { fail Problem.bad_score }
+  (home_goals, away_goals) = parse_score(words[start..end].join(" "))
+
+  separator = names.separator_of(line)
+  home = names.parse_list(words[..start].join(" "), separator)
+  away = names.parse_list(words[end..].join(" "), separator)
+  if home.is_empty() or away.is_empty() { fail Problem.empty_side }
+
+  var seen = Set<Text>()
+  for name in home + away {
+    if not seen.add(names.key(name)) { fail Problem.listed_twice(name) }
+  }
+
+  Report { home, home_goals, away_goals, away }
+}

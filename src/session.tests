@@ -1,0 +1,31 @@
+fn Session.say(edit self, line: Str) -> Text { @respond(line).join("\n") }
+
+fn session_after(lines: [Str]) -> Session {
+  var session = Session()
+  for line in lines { _ = session.say(line) }
+  session
+}
+
+test "matches are recorded, removed and brought back" {
+  var session = session_after(["Ada 1-0 Ben"])
+  expect session.say("match Ben Cy 2-2 Ada") == "Match 2: Ben, Cy 2-2 Ada"
+  expect session.say("remove 1") == "Struck out: Ada 1-0 Ben"
+  expect session.say("MATCHES") == "Match 1: Ben, Cy 2-2 Ada"
+  _ = session.say("clear")
+  expect session.say("matches").starts_with("No matches yet.")
+  expect session.say("undo") == "Undone. 1 match on record."
+  expect session.say("undo") == "Undone. 2 matches on record."
+  _ = session.say("undo")
+  expect session.say("matches") == "Match 1: Ada 1-0 Ben"
+  _ = session.say("undo")
+  expect session.say("undo") == "There is nothing to undo."
+}
+
+test "a mistyped line gets one line in reply, and changes nothing" {
+  before = session_after(["Ada 1-0 Ben"])
+  var session = copy before
+  line = each("mpa", "Ada 1-0", "Ada 1-0 ada", "remove 0", "remove 2", "remove", "A\u{1b}[2J 1-0 B")
+  expect session.respond(line).size == 1
+  expect session.respond([0xff]) == ["That line is not UTF-8 text."]
+  expect session == before
+}
