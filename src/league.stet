@@ -1,0 +1,76 @@
+// The reported matches, with each child's name replaced by a number.
+import ./names
+import ./reports { Goals, Report }
+
+// A position in the league's list of children.
+pub type Child = Int
+
+pub table Side | sign: Int {
+  home         | 1
+  away         | -1
+}
+
+pub fn Side.other(self) -> Side {
+  if self == :home { :away } else { :home }
+}
+
+pub data Team { players: List<Child>, goals: Goals }
+
+pub data Match { home: Team, away: Team }
+
+pub fn Match.team(self, side: Side) -> read Team {
+  if side == :home { @home } else { @away }
+}
+
+// The number of goals that the home side won by, which is negative if it lost.
+pub fn Match.margin(self) -> Int { Int(@home.goals) - Int(@away.goals) }
+
+pub fn Match.side_of(self, child: Child) -> Side? {
+  if @home.players.has(child) { :home } else if @away.players.has(child) { :away } else { none }
+}
+
+// Children are numbered in the order that they first played, and keep their first spelling.
+pub type League {
+  pub readonly children: List<Text> = [],
+  pub readonly matches: List<Match> = [],
+  by_key: Map<Text, Child> = Map(),
+}
+
+pub fn League.new(reported: [Report]) -> League {
+  var league = League {}
+  for report in reported {
+    home = Team { players: report.home.map(name => league.enroll(name)), goals: report.home_goals }
+    away = Team { players: report.away.map(name => league.enroll(name)), goals: report.away_goals }
+    league.matches.push(Match { home, away })
+  }
+
+  league
+}
+
+fn League.enroll(edit self, name: Str) -> Child {
+  if @find(name) is some(child) { return child }
+  @by_key[names.key(name)] = @children.size
+  @children.push(name)
+  @children.size - 1
+}
+
+pub fn League.find(self, name: Str) -> Child? { @by_key.get(names.key(name)) }
+
+pub fn League.everyone(self) -> List<Child> { List.filled_by(@children.size, child => child) }
+
+pub data Record { won: Int = 0, drawn: Int = 0, lost: Int = 0 }
+
+pub fn Record.add(edit self, game: Match, side: Side) {
+  lead = game.margin() * side.sign
+  if lead > 0 { @won += 1 } else if lead < 0 { @lost += 1 } else { @drawn += 1 }
+}
+
+pub fn Record.played(self) -> Int { @won + @drawn + @lost }
+
+test "a child is the same child however the name is capitalized" {
+  league = League([reports.parse("Ada 1-0 Ben"), reports.parse("Cy BEN 2-3 ada")])
+  expect league.children == ["Ada", "Ben", "Cy"]
+  expect league.matches[1].home == Team { players: [2, 1], goals: 2 }
+  expect league.matches[1].side_of(0) == :away
+  expect league.matches[0].side_of(2) is none
+}

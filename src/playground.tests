@@ -1,0 +1,34 @@
+// Generated playgrounds, which the other tests share.
+import ./league { League }
+import ./reports { Report }
+
+pub type Place = home | away | resting
+pub type FewGoals = u32 where it <= 12
+
+pub const children: List<Text> = ["Ada", "Ben", "Cy", "Dev", "Eli", "Fay", "Gus"]
+
+// Where each child was in one lunchtime, and the score.
+pub data Lunchtime { places: [Place; 7], home_goals: FewGoals, away_goals: FewGoals }
+
+fn Lunchtime.names_at(self, place: Place) -> List<Text> {
+  var found = List<Text>()
+  for at, name in children {
+    if @places[at] == place { found.push(name) }
+  }
+
+  found
+}
+
+// There's no match in a lunchtime when a side has nobody on it.
+pub fn reports_of(lunchtimes: [Lunchtime]) -> List<Report> {
+  all = lunchtimes.map(day => Report {
+    home: day.names_at(:home),
+    home_goals: day.home_goals,
+    away_goals: day.away_goals,
+    away: day.names_at(:away),
+  })
+
+  all.filter(report => not report.home.is_empty() and not report.away.is_empty())
+}
+
+pub fn league_of(lines: [Str]) -> League { League(lines.map(line => reports.parse(line))) }
