@@ -1,0 +1,108 @@
+// Makes up a season of lunchtime football, in which an imaginary friend really does play.
+import random { Rng }
+import ./league { Side }
+import ./names
+import ./reports { Goals, Report }
+
+// `friend_sides` is the truth, which only the tests look at. The tool has to work it out.
+pub data Season { reports: List<Report>, smallest: List<Text>, friend_sides: List<Side?> }
+
+const match_count = 15
+
+// Each name has its own initial, since that is what an interchange shows.
+const register = "Ada Ben Cleo Dev Esme Femi Gus Hana Ivo Jun Kit Lola Mo Nia Otis Priya Rafa Sol"
+
+// The goals that each child is worth, from the smallest to the biggest.
+const abilities = [0.0, 0.2, 0.4, 0.8, 1.0, 1.2, 1.5, 1.9, 2.3]
+const friend_ability = 8.0
+
+data Pupil { name: Text, ability: F64 }
+
+data Fixture { home: List<Pupil>, away: List<Pupil> }
+
+fn Fixture.advantage(self) -> F64 {
+  @home.sum(pupil => pupil.ability) - @away.sum(pupil => pupil.ability)
+}
+
+// No child is given the friend's name.
+pub fn make_up(seed: Int, friend_name: Str) -> Season {
+  var rng = random.new(seed)
+  available = register.words().filter(name => not names.are_same(name, friend_name))
+  chosen = rng.sample(available, abilities.size)
+  pupils = List.filled_by(abilities.size, at => Pupil { name: chosen[at], ability: abilities[at] })
+
+  // The friend stays away for the first few days, and saves the best for the last visit.
+  later_days = List.filled_by(match_count - 3, day => day + 3)
+  visits = rng.sample(later_days, 3).sorted()
+
+  var season = Season { reports: [], smallest: names_of(pupils[..3]), friend_sides: [] }
+  for day in 0..match_count {
+    (report, side) = if visits.last() == day {
+      giant_killing(edit rng, pupils)
+    } else if visits.has(day) {
+      upset(edit rng, pupils)
+    } else {
+      ordinary_match(edit rng, pupils)
+    }
+
+    season.reports.push(report)
+    season.friend_sides.push(side)
+  }
+
+  season
+}
+
+// A few children may be kept in, and the rest split as evenly as they can.
+fn pick_sides(edit rng: Rng, pupils: [Pupil]) -> Fixture {
+  count = rng.between(pupils.size - 3, pupils.size)
+  playing = rng.sample(pupils, count)
+  Fixture { home: playing[..count / 2], away: playing[count / 2..] }
+}
+
+fn ordinary_match(edit rng: Rng, pupils: [Pupil]) -> (Report, Side?) {
+  fixture = pick_sides(edit rng, pupils)
+  (play(edit rng, fixture, fixture.advantage()), none)
+}
+
+// The friend joins a side that is plainly outmatched.
+fn upset(edit rng: Rng, pupils: [Pupil]) -> (Report, Side?) {
+  var fixture = pick_sides(edit rng, pupils)
+  while fixture.advantage().abs() < 3.0 { fixture = pick_sides(edit rng, pupils) }
+  side: Side = if fixture.advantage() < 0.0 { :home } else { :away }
+  (play(edit rng, fixture, fixture.advantage() + F64(side.sign) * friend_ability), side)
+}
+
+// The three smallest beat everyone.
+fn giant_killing(edit rng: Rng, pupils: [Pupil]) -> (Report, Side?) {
+  (play(edit rng, Fixture { home: pupils[..3], away: pupils[3..] }, 1.5), :home)
+}
+
+// Luck is worth less than a goal either way.
+fn play(edit rng: Rng, fixture: Fixture, advantage: F64) -> Report {
+  luck = 1.8 * (rng.float() - 0.5)
+  margin = (advantage + luck).round().to_int() else panic("abilities are finite")
+  loser_goals = rng.between(0, 3)
+  Report {
+    home: names_of(fixture.home),
+    home_goals: Goals(loser_goals + max(margin, 0)),
+    away_goals: Goals(loser_goals + max(-margin, 0)),
+    away: names_of(fixture.away),
+  }
+}
+
+fn names_of(pupils: [Pupil]) -> List<Text> { pupils.map(pupil => pupil.name).sorted() }
+
+test "in every season, the three smallest beat everyone" (seed: Int) {
+  season = make_up(seed, "ADA")
+  expect season == make_up(seed, "ADA")
+  expect season.reports.any(report => {
+    report.home == season.smallest
+      and report.away.size == 6
+      and report.home_goals > report.away_goals
+  })
+
+  for report in season.reports {
+    expect reports.parse(report.summary()) == report
+    expect not report.players().has("Ada")
+  }
+}
