@@ -1,0 +1,80 @@
+// Rates the children and finds the friend together. Each depends on the other: an upset flatters
+// its winners' ratings, and flattered ratings hide the upset.
+import random
+import ./friend { Friend, Outcome }
+import ./league { League }
+import ./ratings { Tenths }
+
+pub type Analysis {
+  // The part of each margin that the children are credited with, and rated on.
+  earned: List<Tenths?>,
+  pub readonly ratings: List<Tenths>,
+  pub readonly outcomes: List<Outcome>,
+  pub readonly friend: Friend,
+}
+
+// The squared error that an appearance has to remove to be believed. Without this, the search
+// would bend the ratings to turn ordinary luck into upsets.
+const cost_of_appearance = 200.0
+
+// These bound the search's effort, and not what it can be given.
+const guesses = 100
+const max_rounds = 30
+
+// A few upsets can cover for each other, so doubting one match at a time doesn't find them. This
+// makes many guesses at which matches to doubt, and keeps the best explanation. The guesses come
+// from a fixed seed, so the same matches always get the same answer.
+pub fn analyze(played: League) -> Analysis {
+  var rng = random.new(0)
+  var best = settle(played, List.filled(played.matches.size, false))
+  for _ in 0..guesses {
+    candidate = settle(played, played.matches.map(_ => rng.chance(0.5)))
+    if candidate.cost() < best.cost() { best = candidate }
+  }
+
+  best
+}
+
+// Rates the children on these margins, and then finds the friend that suits those ratings.
+fn explain(played: League, take earned: List<Tenths?>) -> Analysis {
+  rated = ratings.fit(played.children.size, played.matches, earned)
+  outcomes = played.matches.map(game => Outcome {
+    predicted: ratings.predicted_margin(game, rated),
+    real: ratings.real_margin(game),
+  })
+
+  Analysis { earned, ratings: rated, friend: friend.find(outcomes), outcomes }
+}
+
+// Rates the children without the doubted matches. Then it rates them on every match, less the
+// friend's goals, until nothing changes.
+fn settle(played: League, doubts: [Bool]) -> Analysis {
+  trusted = List.filled_by(doubts.size, at => if doubts[at] {
+    none
+  } else {
+    some(ratings.real_margin(played.matches[at]))
+  })
+
+  var current = explain(played, trusted)
+  for _ in 0..max_rounds {
+    earned = List.filled_by(
+      current.outcomes.size,
+      at => some(current.outcomes[at].real - current.friend.effect(at)),
+    )
+    if earned == current.earned { break }
+    current = explain(played, earned)
+  }
+
+  current
+}
+
+// What the ratings minimize, plus the cost of believing in each appearance.
+fn Analysis.cost(self) -> F64 {
+  var total = cost_of_appearance * F64(@friend.appearances())
+  for rating in @ratings { total += F64(rating - ratings.newcomer).powi(2) }
+  for at, outcome in @outcomes {
+    total += F64(outcome.real - outcome.predicted - @friend.effect(at)).powi(2)
+  }
+
+  total
+}

@@ -1,0 +1,51 @@
+import ./playground { Lunchtime, league_of, reports_of }
+import ./season
+
+test "the friend is found when the three smallest beat everyone" {
+  played = league_of([
+    "Dev Eli Fay 5-0 Ada Ben Cy",
+    "Ada Dev Eli 3-1 Ben Cy Fay",
+    "Ada Ben Cy 6-1 Dev Eli Fay",
+    "Dev Eli Fay 4-0 Ada Ben Cy",
+  ])
+  found = analyze(played)
+  expect found.friend.sides == [none, none, :home, none]
+
+  // The smallest get no credit for it, and stay at the bottom.
+  expect ratings.ranked(found.ratings)[3..].map(child => played.children[child])
+    == ["Ada", "Ben", "Cy"]
+}
+
+test "one match can be an upset, if the sides are uneven" {
+  expect analyze(league_of(["Ada Ben Cy 5-0 Dev Eli Fay Gus Hal"])).friend.sides == [:home]
+  expect analyze(league_of(["Ada Ben 5-0 Cy Dev"])).friend.sides == [none]
+}
+
+test "results that make sense need no friend" {
+  expect analyze(league_of([])).friend.appearances() == 0
+  expect analyze(league_of(["Ada 2-0 Ben", "Ben 2-0 Cy", "Ada 5-0 Cy", "Ben 1-2 Ada"])).friend
+      .appearances()
+    == 0
+}
+
+test "the friend's visits to made-up seasons are nearly always found exactly" {
+  var exact = 0
+  for seed in 0..200 {
+    made_up = season.make_up(seed, "Somebody")
+    if analyze(League(made_up.reports)).friend.sides == made_up.friend_sides { exact += 1 }
+  }
+
+  expect exact >= 190
+}
+
+test "the published ratings bear out every appearance" (lunchtimes: List<Lunchtime>) {
+  played = League(reports_of(lunchtimes))
+  found = analyze(played)
+  for at, game in played.matches {
+    side = found.friend.sides[at] else continue
+    var shortfall = 10 * (Int(game.team(side).goals) - Int(game.team(side.other()).goals))
+    for child in game.team(side).players { shortfall -= found.ratings[child] }
+    for child in game.team(side.other()).players { shortfall += found.ratings[child] }
+    expect (shortfall - found.friend.strength).abs() < shortfall.abs()
+  }
+}
