@@ -12,8 +12,8 @@ test "the friend is found when the three smallest beat everyone" {
   expect found.friend.sides == [none, none, :home, none]
 
   // The smallest get no credit for it, and stay at the bottom.
-  expect ratings.ranked(found.ratings)[3..].map(child => played.children[child])
-    == ["Ada", "Ben", "Cy"]
+  expect played.children[3..] == ["Ada", "Ben", "Cy"]
+  expect found.ratings[3..].all(small => found.ratings[..3].all(big => small < big))
 }
 
 test "one match can be an upset, if the sides are uneven" {

@@ -5,6 +5,8 @@ import ./reports { Goals, Report }
 // A position in the league's list of children.
 pub type Child = Int
 
+pub type Player = child(Child) | friend
+
 pub table Side | sign: Int {
   home         | 1
   away         | -1

@@ -1,15 +1,36 @@
 // Reads lines from standard input, and prints the session's replies.
 import cli
 import io
+import terminal
+import ./display { Display }
 import ./session { Session }
 
 const program = "invisible-line"
 
 // Charts playground matches as a transit map, and finds the imaginary friend behind the upsets.
 // Type "help" once it has started.
-data Options {}
+data Options {
+  color: When = :auto,  // whether to color the lines
+  seed: Int?,           // repeat the same luck
+}
 
-Options is cli.Cli
+type When = auto | on | off
+
+Options is cli.Cli { color as "--color" }
+
+fn find_display(color: When) -> Display {
+  has_color = match color {
+    :auto => terminal.palette(:output) is :ansi16 | :ansi256 | :true_color
+    :on => true
+    :off => false
+  }
+
+  if Terminal.size(:output) is :ok(columns, _) and columns > 0 {
+    return Display { has_color, columns }
+  }
+
+  Display { has_color }
+}
 
 fn print_reply(lines: [Text]) {
   if lines.is_empty() { return }
@@ -27,7 +48,9 @@ fn converse(take conversation: Session) {
 }
 
 fn main() -> u8 {
-  _ = cli.read<Options>(program) catch e { return cli.report(e) }
-  converse(Session()) catch e { return io.report(2, "{program}: {e}") }
+  options = cli.read<Options>(program) catch e { return cli.report(e) }
+  conversation =
+    Session(find_display(options.color), options.seed else Random.below(Int.max_value()))
+  converse(conversation) catch e { return io.report(2, "{program}: {e}") }
   0
 }

@@ -21,3 +21,17 @@ test "the session outlasts a mistake, and ends with its input" with scenarios {
     expect run_command("--nonsense").exit_code == 2
   })
 }
+
+test "color is for terminals, unless an option or NO_COLOR says otherwise" with scenarios {
+  (arguments, has_terminal, has_color) = each(
+    ("", true, true),
+    ("", false, false),
+    ("NO_COLOR=1", true, false),
+    ("--color off", true, false),
+    ("--color on", false, true),
+  )
+  with_tool(() => {
+    run = run_command(arguments, input: "Ada 1-0 Ben\nrankings\nquit\n", has_terminal: has_terminal)
+    expect run.stdout.contains("\u{1b}[") == has_color
+  })
+}

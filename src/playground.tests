@@ -1,5 +1,6 @@
 // Generated playgrounds, which the other tests share.
 import ./league { League }
+import ./network { Network }
 import ./reports { Report }
 
 pub type Place = home | away | resting
@@ -32,3 +33,7 @@ pub fn reports_of(lunchtimes: [Lunchtime]) -> List<Report> {
 }
 
 pub fn league_of(lines: [Str]) -> League { League(lines.map(line => reports.parse(line))) }
+
+pub fn network_of(lines: [Str]) -> Network {
+  Network(lines.map(line => reports.parse(line)), "Nobody")
+}

@@ -20,11 +20,6 @@ pub fn predicted_margin(game: Match, ratings: [Tenths]) -> Tenths {
   game.home.players.sum(child => ratings[child]) - game.away.players.sum(child => ratings[child])
 }
 
-// The best child comes first, and equals stay in the order that they first played.
-pub fn ranked(ratings: [Tenths]) -> List<Child> {
-  List.filled_by(ratings.size, child => child).sorted_by(child => -ratings[child])
-}
-
 // Ridge regression: minimizes the squared errors in the margins, plus each rating's squared
 // distance from a newcomer's. `margins` has what the children earned in each match, or none to
 // leave that match out.

@@ -1,15 +1,26 @@
 // The conversation: each typed line gets some lines in reply. It uses no ports.
+import random
 import unicode
+import ./display { Display }
+import ./league { League }
 import ./names
+import ./network { Network }
+import ./rankings
 import ./reports { Report }
+import ./season
+
+const unnamed = "Somebody"
 
 pub type Session {
+  screen: Display,
+  seed: Int,
   reports: List<Report> = [],
+  friend_name: Text = unnamed,
   undo_steps: List<Undo> = [],
   pub readonly is_over: Bool = false,
 }
 
-type Undo = drop_last_report | restore_reports(List<Report>)
+type Undo = drop_last_report | restore_reports(List<Report>) | restore_name(Text)
 
 // A line that can't be obeyed. A command refuses before it changes anything.
 type Refusal { message: Text }
@@ -17,11 +28,14 @@ type Refusal { message: Text }
 pub const welcome: List<Text> = [
   "THE INVISIBLE PLAYER'S LINE",
   "Type a result, such as: Ada, Ben 3-1 Cy, Dev",
-  "Type \"help\" for the commands.",
+  "Or type \"season\" to have one made up, or \"help\" for the commands.",
 ]
 
 const help: List<Text> = [
   "Ada, Ben 3-1 Cy, Dev   record a match",
+  "season [NUMBER]        make up a season; a number repeats one",
+  "name NAME              name the imaginary friend",
+  "rankings               see what everyone is worth",
   "matches                list the results",
   "remove NUMBER          strike out a match",
   "clear                  strike out every match",
@@ -29,7 +43,7 @@ const help: List<Text> = [
   "quit                   leave; nothing is saved",
 ]
 
-pub fn Session.new() -> Session { Session {} }
+pub fn Session.new(screen: Display, seed: Int) -> Session { Session { screen, seed } }
 
 pub fn Session.respond(edit self, typed: [u8]) -> List<Text> {
   @obey(typed) catch e {
@@ -53,6 +67,9 @@ fn Session.obey(edit self, typed: [u8]) -> List<Text> {
   match (command[..], rest) {
     ("", none) => []
     ("help" | "?", none) => help
+    ("season", _) => @make_up_season(rest)
+    ("name", _) => @name_friend(rest)
+    ("rankings" | "ranking" | "rank", none) => rankings.draw(@network(), @screen)
     ("matches", none) => @list_matches()
     ("match" | "add", _) => @record(rest else "")
     ("remove", _) => @remove(rest else "")
@@ -71,12 +88,58 @@ fn Session.quit(edit self) -> List<Text> {
 
 fn Session.need_matches(self) {
   if @reports.is_empty() {
-    fail Refusal { message: "No matches yet. Type one, such as: Ada, Ben 3-1 Cy, Dev" }
+    fail Refusal { message: "No matches yet. Type \"season\", or a result: Ada, Ben 3-1 Cy, Dev" }
   }
+}
+
+fn Session.next_seed(edit self) -> Int {
+  var rng = random.new(@seed)
+  @seed = rng.below(Int.max_value())
+  @seed
+}
+
+fn Session.network(self) -> Network {
+  @need_matches()
+  Network(@reports, @friend_name)
+}
+
+fn Session.make_up_season(edit self, typed: Str?) -> List<Text> {
+  number = match typed {
+    some(digits) => digits.to_int()
+      else fail Refusal { message: "Type \"season\" or \"season 7\"." }
+    none => 1 + @next_seed() % 9999
+  }
+
+  made_up = season.make_up(number, @friend_name)
+  var reply: List<Text> = [
+    "Season {number}: {made_up.reports.size} lunchtimes. "
+      + "The three smallest are {names.listed(made_up.smallest)}.",
+  ]
+  if not @reports.is_empty() {
+    reply.push("Type \"undo\" to have the earlier matches back.")
+  }
+
+  @undo_steps.push(:restore_reports(replace(edit @reports, made_up.reports)))
+  reply
+}
+
+fn Session.name_friend(edit self, typed: Str?) -> List<Text> {
+  words = typed else fail Refusal { message: "Give a name, like this: name Mr Nobody" }
+  name = names.parse(words)
+  if League(@reports).find(name) is not none {
+    fail Refusal { message: "{name} is a real child. Choose another name." }
+  }
+
+  @undo_steps.push(:restore_name(replace(edit @friend_name, name)))
+  ["The dotted line is now the {name} line. Please do not sit on {name}."]
 }
 
 fn Session.record(edit self, line: Str) -> List<Text> {
   report = reports.parse(line)
+  if report.players().any(name => names.are_same(name, @friend_name)) {
+    fail Refusal { message: "{@friend_name} is imaginary. List only the children you could see." }
+  }
+
   @reports.push(report)
   @undo_steps.push(:drop_last_report)
   ["Match {@reports.size}: {report.summary()}"]
@@ -111,6 +174,10 @@ fn Session.undo(edit self) -> List<Text> {
   match take step {
     :drop_last_report => _ = @reports.pop()
     :restore_reports(earlier) => @reports = earlier
+    :restore_name(earlier) => {
+      @friend_name = earlier
+      return ["Undone. The friend is {@friend_name} again."]
+    }
   }
 
   ["Undone. {@reports.size.with_noun("match", "matches")} on record."]

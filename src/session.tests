@@ -1,7 +1,7 @@
 fn Session.say(edit self, line: Str) -> Text { @respond(line).join("\n") }
 
 fn session_after(lines: [Str]) -> Session {
-  var session = Session()
+  var session = Session(Display {}, 1)
   for line in lines { _ = session.say(line) }
   session
 }
@@ -24,8 +24,34 @@ test "matches are recorded, removed and brought back" {
 test "a mistyped line gets one line in reply, and changes nothing" {
   before = session_after(["Ada 1-0 Ben"])
   var session = copy before
-  line = each("mpa", "Ada 1-0", "Ada 1-0 ada", "remove 0", "remove 2", "remove", "A\u{1b}[2J 1-0 B")
+  line = each(
+    "mpa",
+    "Ada 1-0",
+    "Ada 1-0 ada",
+    "remove 0",
+    "remove 2",
+    "remove",
+    "season x",
+    "name",
+    "name 7",
+    "A\u{1b}[2J 1-0 B",
+  )
   expect session.respond(line).size == 1
   expect session.respond([0xff]) == ["That line is not UTF-8 text."]
   expect session == before
+}
+
+test "a made-up season doesn't lose the typed matches" {
+  var session = session_after(["Ada 1-0 Ben", "season 7"])
+  expect session.respond("matches").size == 15
+  _ = session.say("undo")
+  expect session.say("matches") == "Match 1: Ada 1-0 Ben"
+}
+
+test "the friend and a child never share a name" {
+  var session = session_after(["Ada 5-0 Ben Cy Dev", "name Mr  Nobody"])
+  expect session.say("rankings").contains("1  Mr Nobody")
+  expect session.say("name ADA") == "ADA is a real child. Choose another name."
+  expect session.say("Ada, mr nobody 1-0 Ben").starts_with("Mr Nobody is imaginary.")
+  expect session.say("undo") == "Undone. The friend is Somebody again."
 }

@@ -1,0 +1,59 @@
+// All that is known about the playground: the matches, the ratings and the friend.
+import ./analysis { Analysis }
+import ./league { League, Player, Record, Side }
+import ./ratings { Tenths }
+import ./reports { Report }
+
+pub data Network { league: League, analysis: Analysis, friend_name: Text }
+
+pub fn Network.new(reported: [Report], friend_name: Str) -> Network {
+  played = League(reported)
+  Network { analysis: analysis.analyze(played), league: played, friend_name }
+}
+
+pub fn Network.has_friend(self) -> Bool { @analysis.friend.appearances() > 0 }
+
+// The children, and then the friend if there has been any sign of one.
+pub fn Network.players(self) -> List<Player> {
+  var players = @league.everyone().map(child => Player.child(child))
+  if @has_friend() { players.push(:friend) }
+  players
+}
+
+// The best comes first, and equals stay in the order that they first played.
+pub fn Network.ranked(self) -> List<Player> { @players().sorted_by(player => -@rating(player)) }
+
+// Equals share a rank.
+pub fn Network.rank(self, player: Player) -> Int {
+  1 + @players().count(other => @rating(other) > @rating(player))
+}
+
+pub fn Network.name(self, player: Player) -> Text {
+  match player {
+    :child(child) => @league.children[child]
+    :friend => @friend_name
+  }
+}
+
+pub fn Network.rating(self, player: Player) -> Tenths {
+  match player {
+    :child(child) => @analysis.ratings[child]
+    :friend => @analysis.friend.strength
+  }
+}
+
+pub fn Network.side_in(self, at: Int, player: Player) -> Side? {
+  match player {
+    :child(child) => @league.matches[at].side_of(child)
+    :friend => @analysis.friend.sides[at]
+  }
+}
+
+pub fn Network.record(self, player: Player) -> Record {
+  var record = Record {}
+  for at, game in @league.matches {
+    if @side_in(at, player) is some(side) { record.add(game, side) }
+  }
+
+  record
+}
