@@ -1,0 +1,85 @@
+// Decides which column each line needs at an interchange, and routes it there.
+//
+// Every interchange is in the middle of the map. The home side is bunched to the left of the
+// center column and the away side to its right, and lines that aren't playing pass outside.
+import ./grid { Grid, Move }
+import ./league { Player }
+
+pub data Sides { home: List<Player>, away: List<Player> }
+
+pub fn Sides.has(self, line: Player) -> Bool { @home.has(line) or @away.has(line) }
+
+// The first and last columns inside the interchange. An empty side still has a platform.
+pub fn Sides.span(self, width: Int) -> (Int, Int) {
+  (width / 2 - max(@home.size, 1), width / 2 + max(@away.size, 1))
+}
+
+// Leaves room for every line, the center, two empty platforms and a gap beside each.
+pub fn width_for(line_count: Size, largest_side: Size) -> Size {
+  2 * max(largest_side + 1, line_count.ceil_div(2) + 2) + 1
+}
+
+// Returns the line that each column should hold at the interchange, given what it holds now.
+pub fn arrange(lanes: [Player?], lines: [Player], sides: Sides) -> List<Player?> {
+  center = lanes.size / 2
+  (first, last) = sides.span(lanes.size)
+  columns = List.filled_by(lanes.size, column => column)
+  resting = lines.filter(line => not sides.has(line))
+
+  var wanted: List<Player?> = List.filled(lanes.size, none)
+  seat(edit wanted, lanes, sides.home, columns[first..center])
+  seat(edit wanted, lanes, sides.away, columns[center + 1..last + 1])
+  seat(edit wanted, lanes, resting, columns[..first - 1] + columns[last + 2..])
+  wanted
+}
+
+// A line that is already in one of the columns stays there, and the rest take the nearest.
+fn seat(edit wanted: [Player?], lanes: [Player?], group: [Player], columns: [Int]) {
+  var free = List<Int>()
+  for column in columns {
+    if lanes[column] is some(line) and group.has(line) {
+      wanted[column] = line
+    } else {
+      free.push(column)
+    }
+  }
+
+  for line in group {
+    if wanted.has(line) { continue }
+    from = lanes.find(line) else (lanes.size / 2)
+    nearest = free.find_min_by(column => (column - from).abs()) else panic("the map is wide enough")
+    wanted[free.remove(nearest)] = line
+  }
+}
+
+// Adds rows until every line is in the column that it wants. Short moves go first, since several
+// of those fit in a row.
+pub fn reroute(edit track: Grid, wanted: [Player?]) {
+  while track.lanes() != wanted {
+    track.add_row()
+    lanes = track.lanes()
+    moves = moves_between(lanes, wanted).sorted_by(move => (move.to - move.from).abs())
+    for move in moves { _ = track.try_move(move) }
+    if track.lanes() == lanes { step_aside(edit track, moves[0]) }
+  }
+}
+
+fn moves_between(lanes: [Player?], wanted: [Player?]) -> List<Move> {
+  var moves = List<Move>()
+  for from, lane in lanes {
+    line = lane else continue
+    if wanted[from] == line { continue }
+    moves.push(Move { line, from, to: wanted.find(line) else panic("every line has a column") })
+  }
+
+  moves
+}
+
+// When lines are all waiting for each other's columns, one pulls into an empty column.
+fn step_aside(edit track: Grid, blocked: Move) {
+  lanes = track.lanes()
+  empty = List.filled_by(lanes.size, column => column).filter(column => lanes[column] is none)
+  siding = empty.min_by(column => (column - blocked.from).abs() + (column - blocked.to).abs())
+    else panic("there are more columns than lines")
+  if not track.try_move(Move { ..blocked, to: siding }) { panic("the row is clear") }
+}
