@@ -1,8 +1,10 @@
 // The conversation: each typed line gets some lines in reply. It uses no ports.
 import random
 import unicode
+import ./diagram
 import ./display { Display }
 import ./league { League }
+import ./maps
 import ./names
 import ./network { Network }
 import ./rankings
@@ -34,6 +36,7 @@ pub const welcome: List<Text> = [
 const help: List<Text> = [
   "Ada, Ben 3-1 Cy, Dev   record a match",
   "season [NUMBER]        make up a season; a number repeats one",
+  "map                    draw the season as a transit map",
   "name NAME              name the imaginary friend",
   "rankings               see what everyone is worth",
   "matches                list the results",
@@ -68,6 +71,7 @@ fn Session.obey(edit self, typed: [u8]) -> List<Text> {
     ("", none) => []
     ("help" | "?", none) => help
     ("season", _) => @make_up_season(rest)
+    ("map", none) => @draw_map()
     ("name", _) => @name_friend(rest)
     ("rankings" | "ranking" | "rank", none) => rankings.draw(@network(), @screen)
     ("matches", none) => @list_matches()
@@ -111,15 +115,28 @@ fn Session.make_up_season(edit self, typed: Str?) -> List<Text> {
   }
 
   made_up = season.make_up(number, @friend_name)
+  had_matches = not @reports.is_empty()
+  @undo_steps.push(:restore_reports(replace(edit @reports, made_up.reports)))
   var reply: List<Text> = [
-    "Season {number}: {made_up.reports.size} lunchtimes. "
+    "Season {number}: {@reports.size} lunchtimes. "
       + "The three smallest are {names.listed(made_up.smallest)}.",
   ]
-  if not @reports.is_empty() {
-    reply.push("Type \"undo\" to have the earlier matches back.")
+  reply.append(@draw_map())
+  if had_matches {
+    reply.push("This season replaced your matches. Type \"undo\" to have them back.")
   }
 
-  @undo_steps.push(:restore_reports(replace(edit @reports, made_up.reports)))
+  reply
+}
+
+fn Session.draw_map(self) -> List<Text> {
+  known = @network()
+  var reply = diagram.draw(maps.whole_season(known), @screen)
+  reply.extend(["", maps.key, rankings.verdict(known)])
+  if known.has_friend() and @friend_name == unnamed {
+    reply.push("Who is it? Name them, like this: name Mr Nobody")
+  }
+
   reply
 }
 

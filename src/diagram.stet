@@ -1,0 +1,185 @@
+// Draws lines and interchanges as rows of text, with captions in the right margin.
+import unicode
+import ./display { Display, Ink }
+import ./grid { Cell, Grid, Move }
+import ./layout { Sides }
+import ./league { Player }
+
+pub data Label { text: Text, ink: Ink = :plain }
+
+// The badge stands for the line inside an interchange.
+pub data Line { player: Player, badge: Char, name: Text }
+
+pub data Stop { sides: Sides, caption: List<Label> }
+
+// Lines end in the order of `endings`, and any that aren't there run off the bottom.
+pub data Plan { lines: List<Line>, stops: List<Stop>, endings: List<(Player, Text)> = [] }
+
+// A margin narrower than this gets footnote numbers in place of captions.
+const narrowest_caption = 16
+
+// The three rows of an interchange's frame.
+table Tier | left: Char | fill: Char | right: Char {
+  roof     | '╔'        | '═'        | '╗'
+  platform | '║'        | ' '        | '║'
+  floor    | '╚'        | '═'        | '╝'
+}
+
+data Frame { tier: Tier, first: Int, last: Int }
+
+data Glyph { char: Char, ink: Ink = :plain }
+
+// `frames` and `margin` are keyed by row.
+type Sheet {
+  screen: Display,
+  width: Size,
+  badges: Map<Player, Char>,
+  track: Grid,
+  frames: Map<Int, Frame> = Map(),
+  margin: Map<Int, Label> = Map(),
+  margin_end: Int = 0,
+  footnotes: List<Text> = [],
+}
+
+pub fn draw(plan: Plan, screen: Display) -> List<Text> {
+  require plan.stops.size > 0
+
+  players = plan.lines.map(line => line.player)
+  side_sizes = plan.stops.map(stop => max(stop.sides.home.size, stop.sides.away.size))
+  width = layout.width_for(players.size, side_sizes.max() else panic("there is a stop"))
+  badges = Map.of(plan.lines, line => (line.player, line.badge))
+  var sheet = Sheet { screen, width, badges, track: Grid(width) }
+
+  // Lines start where the first stop wants them, from left to right, so none cross on the way.
+  for column, lane in layout.arrange(sheet.track.lanes(), players, plan.stops[0].sides) {
+    line = plan.lines.first_where(line => lane == line.player) else continue
+    sheet.add_terminus(Move { line: line.player, from: width, to: column }, line.name)
+  }
+
+  for stop in plan.stops {
+    layout.reroute(edit sheet.track, layout.arrange(sheet.track.lanes(), players, stop.sides))
+    sheet.add_interchange(stop)
+  }
+
+  for (line, text) in plan.endings {
+    from = sheet.track.lanes().find(line) else panic("a line ends only once")
+    sheet.add_terminus(Move { line, from, to: width }, text)
+  }
+
+  sheet.pass_captions()
+  sheet.text()
+}
+
+// Runs the lines straight on, as far as the captions have reached.
+fn Sheet.pass_captions(edit self) {
+  while @track.rows.size < @margin_end { @track.add_row() }
+}
+
+// Starts a row with this caption beside it. A long caption carries on beside the later rows.
+fn Sheet.start_row(edit self, caption: [Label]) {
+  @pass_captions()
+  @margin_end = @track.rows.size
+  @track.add_row()
+  for label in @fit_to_margin(caption) {
+    @margin[@margin_end] = label
+    @margin_end += 1
+  }
+}
+
+// A caption mustn't be left for the terminal to wrap, since that would cut every line.
+fn Sheet.fit_to_margin(edit self, caption: [Label]) -> List<Label> {
+  room = @screen.columns - track_columns(@width) - 1
+  wrapped = caption.flat_map(label => {
+    display.wrap(label.text, room).map(text => Label { text, ink: label.ink })
+  })
+
+  if room >= narrowest_caption and wrapped.all(label => unicode.display_width(label.text) <= room) {
+    return wrapped
+  }
+
+  marker = "[{@footnotes.size + 1}]"
+  @footnotes.push("{marker} {caption.map(label => label.text).join(" · ")}")
+  [Label { text: marker }]
+}
+
+fn Sheet.add_terminus(edit self, move: Move, text: Str) {
+  @start_row([Label { text, ink: :line(move.line) }])
+  if not @track.try_move(move) { panic("the row is clear") }
+}
+
+fn Sheet.add_interchange(edit self, stop: Stop) {
+  (first, last) = stop.sides.span(@width)
+  @start_row(stop.caption)
+  for tier in Tier.all {
+    if tier != :roof { @track.add_row() }
+    @frames[@track.rows.size - 1] = Frame { tier, first, last }
+  }
+
+  // A clear row follows both the frame and its caption.
+  @margin_end = max(@margin_end, @track.rows.size) + 1
+}
+
+// A cell takes two characters: the track that leads in from its left, and its middle.
+fn track_columns(width: Int) -> Int { 2 * width + 1 }
+
+fn Sheet.text(self) -> List<Text> {
+  // The grid's first row is empty.
+  var lines = List.filled_by(@track.rows.size - 1, row => @row_text(row + 1))
+  lines.extend(@footnotes)
+  needed = track_columns(@width) + " [{@footnotes.size}]".size
+  if needed > @screen.columns { lines.push("This map needs a window {needed} columns wide.") }
+  lines
+}
+
+fn Sheet.row_text(self, row: Int) -> Text {
+  cells = @track.rows[row].cells
+  var glyphs = List<Glyph>()
+  for cell in cells { glyphs.extend([horizontal(cell.side(:west)), middle(cell)]) }
+  glyphs.push(horizontal(cells[cells.size - 1].side(:east)))
+  if @frames.get(row) is some(frame) { @overlay(edit glyphs, frame, cells) }
+
+  var text = glyphs.map(glyph => @screen.paint(glyph.ink, "{glyph.char}")).join("")
+  if @margin.get(row) is some(label) { text.add(" {@screen.paint(label.ink, label.text)}") }
+  text.trim_end()
+}
+
+fn Sheet.overlay(self, edit glyphs: [Glyph], frame: Frame, cells: [Cell]) {
+  for at in 2 * frame.first + 1..=2 * frame.last + 1 {
+    glyphs[at] = Glyph { char: frame.tier.fill }
+  }
+
+  glyphs[2 * frame.first] = Glyph { char: frame.tier.left }
+  glyphs[2 * frame.last + 2] = Glyph { char: frame.tier.right }
+  if frame.tier == :platform { glyphs[glyphs.size / 2] = Glyph { char: 'v' } }
+
+  for column in frame.first..=frame.last {
+    line = cells[column].top() else continue
+    glyphs[2 * column + 1] = match frame.tier {
+      :roof => Glyph { char: '╧' }
+      :platform => Glyph {
+        char: @badges.get(line) else panic("a line has a badge"),
+        ink: :line(line),
+      }
+      :floor => Glyph { char: '╤' }
+    }
+  }
+}
+
+fn stroke(lane: Player?, solid: Char, dotted: Char) -> Glyph {
+  line = lane else return Glyph { char: ' ' }
+  Glyph { char: if line == :friend { dotted } else { solid }, ink: :line(line) }
+}
+
+fn horizontal(lane: Player?) -> Glyph { stroke(lane, '─', '┄') }
+
+fn middle(cell: Cell) -> Glyph {
+  match cell {
+    :straight(none, across) => horizontal(across)
+    :straight(down, none) => stroke(down, '│', '┆')
+    :straight(some(down), some(_)) => Glyph { char: '┼', ink: :line(down) }
+    :turn_aside(line, :west) => Glyph { char: '╯', ink: :line(line) }
+    :turn_aside(line, :east) => Glyph { char: '╰', ink: :line(line) }
+    :turn_down(line, :west) => Glyph { char: '╮', ink: :line(line) }
+    :turn_down(line, :east) => Glyph { char: '╭', ink: :line(line) }
+  }
+}

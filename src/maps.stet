@@ -1,0 +1,112 @@
+// What the season's map says: its lines, its stations and their captions.
+import unicode
+import ./diagram { Label, Line, Plan, Stop }
+import ./layout { Sides }
+import ./league { Player, Side }
+import ./network { Network }
+import ./ratings { Tenths, as_goals }
+
+pub const key = "Follow a line downward. At ┼ go straight on. The dotted line ┆ is imaginary."
+
+const stations: List<Text> = [
+  "Bike Sheds",
+  "Wet Paint",
+  "Lost Property",
+  "Hopscotch Cross",
+  "Jumpers End",
+  "Big Puddle",
+  "Conker Green",
+  "Dinner Hall Parkway",
+  "Staff Room Window",
+  "Grazed Knee",
+  "Climbing Frame",
+  "Over the Fence",
+  "Bins Central",
+  "Next Goal Wins",
+  "Second Bell",
+]
+
+// Once the names run out, they are used again.
+pub fn station(at: Int) -> Text { "Match {at + 1}, {stations[at % stations.size]}" }
+
+// Every line through every match. The lines end in the order of the rankings.
+pub fn whole_season(known: Network) -> Plan {
+  Plan {
+    lines: lines(known, known.players()),
+    stops: List.filled_by(known.league.matches.size, at => stop(known, at, known.players())),
+    endings: known.ranked().map(player => ending(known, player)),
+  }
+}
+
+pub fn ending(known: Network, player: Player) -> (Player, Text) {
+  (player, "{known.rank(player)}. {known.name(player)}, worth {as_goals(known.rating(player))}")
+}
+
+pub fn lines(known: Network, shown: [Player]) -> List<Line> {
+  letters = badges(known.league.children)
+  shown.map(player => {
+    badge = if player is :child(child) { letters[child] } else { '?' }
+    name = known.name(player)
+    is_initial = unicode.upper(name).starts_with("{badge}")
+    Line { player, badge, name: if is_initial { name } else { "{name} ({badge})" } }
+  })
+}
+
+// An initial goes to the first child who has it, and the others get a letter that is left over.
+// In a crowd that has used every letter and digit, the rest share a dot.
+fn badges(children: [Text]) -> List<Char> {
+  choices = children.map(name => {
+    spelled = unicode.upper(name) + "ABCDEFGHIJKLMNOPQRSTUVWXYZ123456789"
+    spelled.char_list().filter(c => can_be_badge(c))
+  })
+
+  initials = choices.map(letters => letters[0])
+  var given = List<Char>()
+  for child, letters in choices {
+    spare = letters.first_where(c => not initials.has(c) and not given.has(c)) else '●'
+    given.push(if given.has(initials[child]) { spare } else { initials[child] })
+  }
+
+  given
+}
+
+// A wide or right-to-left letter would push the lines beside it out of their columns.
+fn can_be_badge(c: Char) -> Bool {
+  c.is_digit() or (unicode.is_upper(c) and unicode.char_width(c) == 1)
+}
+
+// A match's interchange, with just the `shown` lines in it.
+pub fn stop(known: Network, at: Int, shown: [Player]) -> Stop {
+  sides = Sides {
+    home: shown.filter(player => known.side_in(at, player) == :home),
+    away: shown.filter(player => known.side_in(at, player) == :away),
+  }
+
+  var caption: List<Label> = [Label { text: station(at), ink: :bold }]
+  for side in Side.all {
+    team = known.league.matches[at].team(side)
+    children = team.players.map(child => known.name(:child(child)))
+    caption.push(Label { text: "{team.goals}  {children.join(", ")}" })
+  }
+
+  Stop { sides, caption: caption + explain_upset(known, at) }
+}
+
+fn explain_upset(known: Network, at: Int) -> List<Label> {
+  outcome = known.analysis.outcomes[at]
+  underdogs = outcome.upset_by() else return []
+  alone = outcome.predicted * underdogs.sign
+  who = if outcome.real == 0 { "underdogs" } else { "winners" }
+  upset = Label { text: "UPSET: {who} should have {verdict(alone)}.", ink: :bold }
+  if known.side_in(at, :friend) is none {
+    return [upset, Label { text: "Too small a job for {known.friend_name}." }]
+  }
+
+  helped = verdict(alone + known.rating(:friend))
+  [upset, Label { text: "With {known.friend_name}, they'd have {helped}.", ink: :line(:friend) }]
+}
+
+fn verdict(margin: Tenths) -> Text {
+  if margin == 0 { return "drawn" }
+  "{if margin > 0 { "won" } else { "lost" }} by {as_goals(margin.abs())}"
+}

@@ -1,0 +1,79 @@
+import ./display { Display }
+import ./playground { Lunchtime, Place, network_of, reports_of }
+import ./reports { Report }
+import ./season
+import ./tracer { trace_all }
+
+// Each line has to lead from a name, through just that player's teams, to the same name.
+fn expect_true_map(reported: [Report]) {
+  known = Network(reported, "Nobody")
+  journeys = trace_all(diagram.draw(whole_season(known), Display {}))
+  var expected = Set.of(reported.flat_map(report => report.players()))
+  if known.has_friend() { expected.add("Nobody (?)") }
+  expect journeys.map(journey => journey.start).sorted() == expected.keys().sorted()
+
+  for journey in journeys {
+    name = journey.start.trim_suffix(" (?)")
+    expect journey.is_dotted == (name == "Nobody")
+    expect journey.end.contains(". {name}, worth")
+    expect journey.places == List.filled_by(reported.size, at => {
+      side = if name == "Nobody" { known.analysis.friend.sides[at] } else { none }
+      if reported[at].home.has(name) or side == :home { return Place.home }
+      if reported[at].away.has(name) or side == :away { Place.away } else { Place.resting }
+    })
+  }
+}
+
+test "every line can be followed, whoever plays" (lunchtimes: List<Lunchtime>) {
+  expect_true_map(reports_of(lunchtimes) + [reports.parse("Ada 1-0 Ben")])
+}
+
+test "every line can be followed through a made-up season" {
+  expect_true_map(season.make_up(each(0..30), "Nobody").reports)
+}
+
+test "a small map" {
+  known = network_of(["Ada 0-1 Ben Cy", "Ben 3-0 Ada Cy"])
+  expect diagram.draw(whole_season(known), Display {}) == [
+    "   ╭┄┄┄┄┄┄┄┄┄┄┄┄┄┄┄ Nobody (?)",
+    "   ┆   ╭─────────── Ada",
+    "   ┆   │   ╭─────── Ben",
+    "   ┆   │   │ ╭───── Cy",
+    "   ┆  ╔╧═══╧═╧╗     Match 1, Bike Sheds",
+    "   ┆  ║A v B C║     0  Ada",
+    "   ┆  ╚╤═══╤═╤╝     1  Ben, Cy",
+    "   ╰┄╮ │   │ │",
+    "     ┆ ╰─╮ │ │",
+    "     ┆ ╭─┼─╯ │",
+    "     ┆ │ ╰─╮ │",
+    "    ╔╧═╧═══╧═╧╗     Match 2, Wet Paint",
+    "    ║? B v A C║     3  Ben",
+    "    ╚╤═╤═══╤═╤╝     0  Ada, Cy",
+    "     ┆ │   │ │      UPSET: winners should have lost by 1.0.",
+    "     ┆ │   │ │      With Nobody, they'd have won by 3.0.",
+    "     ┆ │   │ │",
+    "     ╰┄┼┄┄┄┼┄┼┄┄┄┄┄ 1. Nobody, worth 4.0",
+    "       │   ╰─┼───── 2. Ada, worth 1.0",
+    "       ╰─────┼───── 2. Ben, worth 1.0",
+    "             ╰───── 2. Cy, worth 1.0",
+  ]
+}
+
+test "long captions and narrow windows never push a row of track over the edge" {
+  known = network_of([
+    "Wolfeschlegelsteinhausenbergerdorff, 小明 5-0 Big Sam, Little Sam, Zoë, The Other Sam",
+    "Zoë, Big Sam 1-1 小明, Little Sam",
+  ])
+  columns = each(32, 45, 60, 80)
+  printed = diagram.draw(whole_season(known), Display { columns })
+  expect trace_all(printed).size == 7
+  expect printed.all(line => line.starts_with("[") or unicode.display_width(line) <= columns)
+  expect printed.any(line => line.contains("Wolfeschlegelsteinhausenbergerdorff"))
+}
+
+test "a map that can't fit says so" {
+  printed = diagram.draw(whole_season(network_of(["Ada 1-0 Ben"])), Display { columns: 10 })
+  expect printed.last() == "This map needs a window 19 columns wide."
+}
+
+expect badges(["Sam", "Sally", "ada", "Émile"]) == ['S', 'L', 'A', 'É']
