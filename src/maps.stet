@@ -34,12 +34,14 @@ pub fn whole_season(known: Network) -> Plan {
   Plan {
     lines: lines(known, known.players()),
     stops: List.filled_by(known.league.matches.size, at => stop(known, at, known.players())),
-    endings: known.ranked().map(player => ending(known, player)),
+    endings: endings(known, known.players()),
   }
 }
 
-pub fn ending(known: Network, player: Player) -> (Player, Text) {
-  (player, "{known.rank(player)}. {known.name(player)}, worth {as_goals(known.rating(player))}")
+pub fn endings(known: Network, shown: [Player]) -> List<(Player, Text)> {
+  known.ranked().filter(player => shown.has(player)).map(player => {
+    (player, "{known.rank(player)}. {known.name(player)}, worth {as_goals(known.rating(player))}")
+  })
 }
 
 pub fn lines(known: Network, shown: [Player]) -> List<Line> {

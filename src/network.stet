@@ -1,6 +1,7 @@
 // All that is known about the playground: the matches, the ratings and the friend.
 import ./analysis { Analysis }
 import ./league { League, Player, Record, Side }
+import ./names
 import ./ratings { Tenths }
 import ./reports { Report }
 
@@ -26,6 +27,11 @@ pub fn Network.ranked(self) -> List<Player> { @players().sorted_by(player => -@r
 // Equals share a rank.
 pub fn Network.rank(self, player: Player) -> Int {
   1 + @players().count(other => @rating(other) > @rating(player))
+}
+
+pub fn Network.find(self, name: Str) -> Player? {
+  if names.are_same(name, @friend_name) { return :friend }
+  :child(try @league.find(name))
 }
 
 pub fn Network.name(self, player: Player) -> Text {

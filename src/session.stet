@@ -3,12 +3,13 @@ import random
 import unicode
 import ./diagram
 import ./display { Display }
-import ./league { League }
+import ./league { League, Player }
 import ./maps
 import ./names
 import ./network { Network }
 import ./rankings
 import ./reports { Report }
+import ./routes
 import ./season
 
 const unnamed = "Somebody"
@@ -39,6 +40,7 @@ const help: List<Text> = [
   "map                    draw the season as a transit map",
   "name NAME              name the imaginary friend",
   "rankings               see what everyone is worth",
+  "route NAME, NAME       draw two players' head-to-head route",
   "matches                list the results",
   "remove NUMBER          strike out a match",
   "clear                  strike out every match",
@@ -74,6 +76,7 @@ fn Session.obey(edit self, typed: [u8]) -> List<Text> {
     ("map", none) => @draw_map()
     ("name", _) => @name_friend(rest)
     ("rankings" | "ranking" | "rank", none) => rankings.draw(@network(), @screen)
+    ("route", _) => @draw_route(rest else "")
     ("matches", none) => @list_matches()
     ("match" | "add", _) => @record(rest else "")
     ("remove", _) => @remove(rest else "")
@@ -138,6 +141,38 @@ fn Session.draw_map(self) -> List<Text> {
   }
 
   reply
+}
+
+fn find_player(known: Network, name: Str) -> Player {
+  known.find(name) else fail Refusal { message: "There is no {name} line." }
+}
+
+// Known names need nothing between them, even if they have spaces, as in "Ada Mr Nobody".
+fn find_pair(known: Network, typed: Str) -> (Player, Player) {
+  words = unicode.words(typed)
+  for cut in 1..words.size {
+    first = known.find(words[..cut].join(" ")) else continue
+    second = known.find(words[cut..].join(" ")) else continue
+    return (first, second)
+  }
+
+  for separator in [names.Separator.commas, names.Separator.spaces] {
+    if names.parse_list(typed, separator) is [first, second] {
+      return (find_player(known, first), find_player(known, second))
+    }
+  }
+
+  fail Refusal { message: "Give two names, like this: route Ada, Ben" }
+}
+
+fn Session.draw_route(self, typed: Str) -> List<Text> {
+  known = @network()
+  (first, second) = find_pair(known, typed)
+  if first == second {
+    fail Refusal { message: "There is no Circle line. Give two different names." }
+  }
+
+  routes.draw(known, first, second, @screen)
 }
 
 fn Session.name_friend(edit self, typed: Str?) -> List<Text> {

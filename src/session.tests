@@ -32,6 +32,10 @@ test "a mistyped line gets one line in reply, and changes nothing" {
     "remove 2",
     "remove",
     "season x",
+    "route",
+    "route Ada",
+    "route Ada ada",
+    "route Ada Zed",
     "name",
     "name 7",
     "A\u{1b}[2J 1-0 B",
@@ -54,4 +58,11 @@ test "the friend and a child never share a name" {
   expect session.say("name ADA") == "ADA is a real child. Choose another name."
   expect session.say("Ada, mr nobody 1-0 Ben").starts_with("Mr Nobody is imaginary.")
   expect session.say("undo") == "Undone. The friend is Somebody again."
+}
+
+test "a route's two names can be separated in several ways" {
+  var session = session_after(["Big Sam 5-0 Ben, Cy, Dev", "name Mr Nobody"])
+  expect session.say("route big sam{each(" ", ", ", " v ", " and ")}Mr Nobody")
+    .starts_with("The route of Big Sam and Mr Nobody")
+  expect session.say("route Ben Zed") == "There is no Zed line."
 }

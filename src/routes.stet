@@ -1,0 +1,70 @@
+// A head-to-head route: two lines, calling only at the matches that both played in.
+import ./diagram { Plan }
+import ./display { Display }
+import ./league { Player, Record }
+import ./maps
+import ./network { Network }
+import ./ratings { as_goals }
+
+data Meetings {
+  matches: List<Int> = [],
+  as_rivals: Record = Record {},
+  together: Record = Record {},
+}
+
+// The records are from the first player's side.
+fn meetings(known: Network, first: Player, second: Player) -> Meetings {
+  var met = Meetings {}
+  for at, game in known.league.matches {
+    side = known.side_in(at, first) else continue
+    other_side = known.side_in(at, second) else continue
+    met.matches.push(at)
+    if side == other_side { met.together.add(game, side) } else { met.as_rivals.add(game, side) }
+  }
+
+  met
+}
+
+pub fn draw(known: Network, first: Player, second: Player, screen: Display) -> List<Text> {
+  require first != second
+
+  (name, other_name) = (known.name(first), known.name(second))
+  met = meetings(known, first, second)
+  if met.matches.is_empty() {
+    return ["No direct route. {name} and {other_name} have never played in the same match."]
+  }
+
+  // The dotted line comes along if it had a part in any of these matches.
+  var shown: List<Player> = [first, second]
+  if met.matches.any(at => known.side_in(at, :friend) is not none) { shown.push_unique(:friend) }
+  plan = Plan {
+    lines: maps.lines(known, shown),
+    stops: met.matches.map(at => maps.stop(known, at, shown)),
+    endings: maps.endings(known, shown),
+  }
+
+  var reply: List<Text> = [screen.paint(:bold, "The route of {name} and {other_name}")]
+  reply.append(diagram.draw(plan, screen))
+  reply + [
+    "",
+    describe_rivalry(met.as_rivals, name, other_name),
+    describe_partnership(met.together),
+    describe_gap(known, first, second),
+  ]
+}
+
+fn describe_rivalry(record: Record, name: Str, other_name: Str) -> Text {
+  if record.played() == 0 { return "Never rivals." }
+  "As rivals: {name} won {record.won}, {other_name} won {record.lost}, {record.drawn} drawn."
+}
+
+fn describe_partnership(record: Record) -> Text {
+  if record.played() == 0 { return "Never teammates." }
+  "As teammates: won {record.won}, lost {record.lost}, {record.drawn} drawn."
+}
+
+fn describe_gap(known: Network, first: Player, second: Player) -> Text {
+  gap = known.rating(first) - known.rating(second)
+  if gap == 0 { return "The lines are running level." }
+  "{known.name(if gap > 0 { first } else { second })} is running {as_goals(gap.abs())} goals ahead."
+}
