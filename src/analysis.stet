@@ -15,7 +15,7 @@ pub type Analysis {
 
 // The squared error that an appearance has to remove to be believed. Without this, the search
 // would bend the ratings to turn ordinary luck into upsets.
-const cost_of_appearance = 200.0
+const cost_of_appearance = F64(friend.least_upset * friend.least_upset)
 
 // These bound the search's effort, and not what it can be given.
 const guesses = 100
@@ -77,4 +77,9 @@ fn Analysis.cost(self) -> F64 {
   }
 
   total
+}
+
+// The children's ratings as of an earlier day, given what is now known about the friend.
+pub fn Analysis.ratings_after(self, played: League, match_count: Int) -> List<Tenths> {
+  ratings.fit(played.children.size, played.matches[..match_count], @earned[..match_count])
 }

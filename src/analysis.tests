@@ -28,6 +28,11 @@ test "results that make sense need no friend" {
     == 0
 }
 
+test "ordinary luck isn't bent into an upset" {
+  played = league_of(["Ada 1-0 Ben", "Ada 0-1 Ben", "Ada 0-1 Ben", "Ada 0-1 Ben", "Cy 3-0 Ada"])
+  expect analyze(played).friend.appearances() == 0
+}
+
 test "the friend's visits to made-up seasons are nearly always found exactly" {
   var exact = 0
   for seed in 0..200 {
@@ -48,4 +53,10 @@ test "the published ratings bear out every appearance" (lunchtimes: List<Lunchti
     for child in game.team(side.other()).players { shortfall += found.ratings[child] }
     expect (shortfall - found.friend.strength).abs() < shortfall.abs()
   }
+}
+
+test "the ratings' history ends at the published ratings" (lunchtimes: List<Lunchtime>) {
+  played = League(reports_of(lunchtimes))
+  found = analyze(played)
+  expect found.ratings_after(played, played.matches.size) == found.ratings
 }

@@ -5,7 +5,7 @@ import ./ratings { Tenths }
 // A match's margins, for the home side. The prediction counts only the real children.
 pub data Outcome { predicted: Tenths, real: Tenths }
 
-const least_upset: Tenths = 2 * ratings.one_goal
+pub const least_upset: Tenths = 2 * ratings.one_goal
 
 pub fn Outcome.miss(self) -> Tenths { (@real - @predicted).abs() }
 

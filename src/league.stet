@@ -36,6 +36,7 @@ pub type League {
   pub readonly children: List<Text> = [],
   pub readonly matches: List<Match> = [],
   by_key: Map<Text, Child> = Map(),
+  head_counts: List<Size> = [0],
 }
 
 pub fn League.new(reported: [Report]) -> League {
@@ -44,6 +45,7 @@ pub fn League.new(reported: [Report]) -> League {
     home = Team { players: report.home.map(name => league.enroll(name)), goals: report.home_goals }
     away = Team { players: report.away.map(name => league.enroll(name)), goals: report.away_goals }
     league.matches.push(Match { home, away })
+    league.head_counts.push(league.children.size)
   }
 
   league
@@ -57,6 +59,9 @@ fn League.enroll(edit self, name: Str) -> Child {
 }
 
 pub fn League.find(self, name: Str) -> Child? { @by_key.get(names.key(name)) }
+
+// How many children had played by the end of this many matches.
+pub fn League.children_after(self, match_count: Int) -> Size { @head_counts[match_count] }
 
 pub fn League.everyone(self) -> List<Child> { List.filled_by(@children.size, child => child) }
 

@@ -7,12 +7,14 @@ import ./league { League, Player }
 import ./maps
 import ./names
 import ./network { Network }
+import ./news
 import ./rankings
 import ./reports { Report }
 import ./routes
 import ./season
 
 const unnamed = "Somebody"
+const recent_matches = 5
 
 pub type Session {
   screen: Display,
@@ -41,6 +43,7 @@ const help: List<Text> = [
   "name NAME              name the imaginary friend",
   "rankings               see what everyone is worth",
   "route NAME, NAME       draw two players' head-to-head route",
+  "news [NUMBER|all]      hear the service announcements",
   "matches                list the results",
   "remove NUMBER          strike out a match",
   "clear                  strike out every match",
@@ -77,6 +80,7 @@ fn Session.obey(edit self, typed: [u8]) -> List<Text> {
     ("name", _) => @name_friend(rest)
     ("rankings" | "ranking" | "rank", none) => rankings.draw(@network(), @screen)
     ("route", _) => @draw_route(rest else "")
+    ("news" | "announcements", _) => @announce(rest)
     ("matches", none) => @list_matches()
     ("match" | "add", _) => @record(rest else "")
     ("remove", _) => @remove(rest else "")
@@ -173,6 +177,20 @@ fn Session.draw_route(self, typed: Str) -> List<Text> {
   }
 
   routes.draw(known, first, second, @screen)
+}
+
+fn Session.announce(self, typed: Str?) -> List<Text> {
+  count = @reports.size
+  (first, end) = match typed {
+    none => (max(count - recent_matches, 0), count)
+    some(word) if word.equals_no_case_ascii("all") => (0, count)
+    some(number) => {
+      at = @find_match(number)
+      (at, at + 1)
+    }
+  }
+
+  news.announce(@network(), first, end, @screen)
 }
 
 fn Session.name_friend(edit self, typed: Str?) -> List<Text> {

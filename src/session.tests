@@ -32,6 +32,7 @@ test "a mistyped line gets one line in reply, and changes nothing" {
     "remove 2",
     "remove",
     "season x",
+    "news 2",
     "route",
     "route Ada",
     "route Ada ada",
@@ -65,4 +66,11 @@ test "a route's two names can be separated in several ways" {
   expect session.say("route big sam{each(" ", ", ", " v ", " and ")}Mr Nobody")
     .starts_with("The route of Big Sam and Mr Nobody")
   expect session.say("route Ben Zed") == "There is no Zed line."
+}
+
+test "the news covers the latest matches, one match or all of them" {
+  var session = session_after(["season 7"])
+  (command, matches, first) = each(("news", 5, 11), ("news 3", 1, 3), ("news all", 15, 1))
+  reply = session.say(command)
+  expect reply.count("Match ") == matches and reply.starts_with("Match {first},")
 }

@@ -1,0 +1,25 @@
+import ./playground { network_of }
+
+test "an overtaking is announced once, and a newcomer overtakes nobody" {
+  known = network_of(["Ada 1-0 Ben", "Ada 0-1 Ben", "Ada 0-1 Ben", "Ada 0-1 Ben", "Cy 3-0 Ada"])
+  expect announce(known, 0, 5, Display {}).join("\n") == """
+    Match 1, Bike Sheds
+      Now in service: Ada and Ben.
+    Match 2, Wet Paint
+      No overtaking. Good service on all lines.
+    Match 3, Lost Property
+      Ben has overtaken Ada. Expect severe delays on the Ada line.
+    Match 4, Hopscotch Cross
+      No overtaking. Good service on all lines.
+    Match 5, Jumpers End
+      Now in service: Cy.
+    """
+}
+
+test "nobody overtakes on the friend's goals" {
+  known = network_of(["Ada 3-0 Ben", "Ada 3-0 Ben", "Ada 0-9 Ben"])
+  expect notices(known, 2) == ["Nobody made an unscheduled stop. Nothing to see."]
+}
+
+expect overtakings([0, 1, 2], [30, 20, 10], [10, 20, 30])
+  == [Overtaking { climber: 2, passed: [1, 0] }, Overtaking { climber: 1, passed: [0] }]
