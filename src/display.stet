@@ -28,6 +28,21 @@ pub fn wrap(text: Str, columns: Int) -> List<Text> {
   wrapping.at_spaces(text, F64(columns), word => F64(unicode.display_width(word)))
 }
 
+// Like `wrap`, but never breaks an item across rows.
+pub fn pack(items: [Text], columns: Int) -> List<Text> {
+  var rows = List<Text>()
+  for item in items {
+    if rows.last() is some(row) and unicode.display_width("{row}  {item}") <= columns {
+      rows[rows.size - 1].add("  {item}")
+    } else {
+      rows.push(item)
+    }
+  }
+
+  rows
+}
+
 expect Display {}.paint(:bold, "Ada") == "Ada"
 expect Display { has_color: true }.paint(:line(:child(0)), "Ada") == "\u{1b}[38;5;196mAda\u{1b}[0m"
 expect wrap("mind the gap", 8) == ["mind the", "gap"]
+expect pack(["Ada 1", "Ben 2", "Cy 3"], 16) == ["Ada 1  Ben 2", "Cy 3"]

@@ -77,15 +77,20 @@ fn giant_killing(edit rng: Rng, pupils: [Pupil]) -> (Report, Side?) {
   (play(edit rng, Fixture { home: pupils[..3], away: pupils[3..] }, 1.5), :home)
 }
 
-// Luck is worth less than a goal either way.
-fn play(edit rng: Rng, fixture: Fixture, advantage: F64) -> Report {
+// Makes up the home and away goals. Luck is worth less than a goal either way.
+pub fn score(edit rng: Rng, advantage: F64) -> (Int, Int) {
   luck = 1.8 * (rng.float() - 0.5)
-  margin = (advantage + luck).round().to_int() else panic("abilities are finite")
+  margin = (advantage + luck).round().to_int() else panic("an advantage is finite")
   loser_goals = rng.between(0, 3)
+  (loser_goals + max(margin, 0), loser_goals + max(-margin, 0))
+}
+
+fn play(edit rng: Rng, fixture: Fixture, advantage: F64) -> Report {
+  (home_goals, away_goals) = score(edit rng, advantage)
   Report {
     home: names_of(fixture.home),
-    home_goals: Goals(loser_goals + max(margin, 0)),
-    away_goals: Goals(loser_goals + max(-margin, 0)),
+    home_goals: Goals(home_goals),
+    away_goals: Goals(away_goals),
     away: names_of(fixture.away),
   }
 }

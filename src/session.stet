@@ -12,6 +12,7 @@ import ./rankings
 import ./reports { Report }
 import ./routes
 import ./season
+import ./tomorrow { Tomorrow }
 
 const unnamed = "Somebody"
 const recent_matches = 5
@@ -21,6 +22,7 @@ pub type Session {
   seed: Int,
   reports: List<Report> = [],
   friend_name: Text = unnamed,
+  picking: Tomorrow? = none,
   undo_steps: List<Undo> = [],
   pub readonly is_over: Bool = false,
 }
@@ -44,6 +46,9 @@ const help: List<Text> = [
   "rankings               see what everyone is worth",
   "route NAME, NAME       draw two players' head-to-head route",
   "news [NUMBER|all]      hear the service announcements",
+  "draft                  pick tomorrow's sides against the computer",
+  "pick NAME              take a player; just the name will do",
+  "cancel                 give up picking sides",
   "matches                list the results",
   "remove NUMBER          strike out a match",
   "clear                  strike out every match",
@@ -81,13 +86,18 @@ fn Session.obey(edit self, typed: [u8]) -> List<Text> {
     ("rankings" | "ranking" | "rank", none) => rankings.draw(@network(), @screen)
     ("route", _) => @draw_route(rest else "")
     ("news" | "announcements", _) => @announce(rest)
+    ("draft" | "tomorrow" | "pick", none) => @start_picking()
+    ("pick", some(name)) => @pick(name)
+    ("cancel", none) => @cancel_picking()
     ("matches", none) => @list_matches()
     ("match" | "add", _) => @record(rest else "")
     ("remove", _) => @remove(rest else "")
     ("clear", none) => @clear()
     ("undo", none) => @undo()
     ("quit" | "exit", none) => @quit()
+    _ if names.are_same(line, @friend_name) => @pick(line)
     _ if reports.has_score(line) => @record(line)
+    _ if @picking is not none => @pick(line)
     else => fail Refusal { message: "No such service. Type \"help\" for the commands." }
   }
 }
@@ -103,6 +113,13 @@ fn Session.need_matches(self) {
   }
 }
 
+// The matches decide who can be picked, so they stay as they are until the picking is over.
+fn Session.need_no_picking(self) {
+  if @picking is not none {
+    fail Refusal { message: "Finish picking sides first, or type \"cancel\"." }
+  }
+}
+
 fn Session.next_seed(edit self) -> Int {
   var rng = random.new(@seed)
   @seed = rng.below(Int.max_value())
@@ -115,6 +132,7 @@ fn Session.network(self) -> Network {
 }
 
 fn Session.make_up_season(edit self, typed: Str?) -> List<Text> {
+  @need_no_picking()
   number = match typed {
     some(digits) => digits.to_int()
       else fail Refusal { message: "Type \"season\" or \"season 7\"." }
@@ -138,10 +156,15 @@ fn Session.make_up_season(edit self, typed: Str?) -> List<Text> {
 
 fn Session.draw_map(self) -> List<Text> {
   known = @network()
-  var reply = diagram.draw(maps.whole_season(known), @screen)
+  plan = if @picking is some(game) { game.plan(known, 0) } else { maps.whole_season(known) }
+  var reply = diagram.draw(plan, @screen)
   reply.extend(["", maps.key, rankings.verdict(known)])
   if known.has_friend() and @friend_name == unnamed {
     reply.push("Who is it? Name them, like this: name Mr Nobody")
+  }
+
+  if @picking is none {
+    reply.push("Change here for: rankings, route NAME NAME, news, draft")
   }
 
   reply
@@ -193,6 +216,32 @@ fn Session.announce(self, typed: Str?) -> List<Text> {
   news.announce(@network(), first, end, @screen)
 }
 
+fn Session.start_picking(edit self) -> List<Text> {
+  known = @network()
+  game = @picking.take() else Tomorrow(known, @next_seed())
+  @picking = game
+  game.briefing(known, @screen)
+}
+
+fn Session.pick(edit self, name: Str) -> List<Text> {
+  known = @network()
+  edit game = @picking else fail Refusal { message: "Type \"draft\" to start picking sides." }
+  player = find_player(known, name)
+  if not game.draft.waiting.has(player) {
+    reason = if game.draft.side_of(player) is none { "has never played" } else { "is taken" }
+    fail Refusal { message: "{known.name(player)} {reason}. Pick someone else." }
+  }
+
+  reply = game.pick(known, player, @screen)
+  if game.draft.turn() is none { @picking = none }
+  reply
+}
+
+fn Session.cancel_picking(edit self) -> List<Text> {
+  if @picking.take() is none { fail Refusal { message: "There is nothing to cancel." } }
+  ["Tomorrow is canceled."]
+}
+
 fn Session.name_friend(edit self, typed: Str?) -> List<Text> {
   words = typed else fail Refusal { message: "Give a name, like this: name Mr Nobody" }
   name = names.parse(words)
@@ -205,6 +254,7 @@ fn Session.name_friend(edit self, typed: Str?) -> List<Text> {
 }
 
 fn Session.record(edit self, line: Str) -> List<Text> {
+  @need_no_picking()
   report = reports.parse(line)
   if report.players().any(name => names.are_same(name, @friend_name)) {
     fail Refusal { message: "{@friend_name} is imaginary. List only the children you could see." }
@@ -228,18 +278,21 @@ fn Session.find_match(self, typed: Str) -> Int {
 }
 
 fn Session.remove(edit self, number: Str) -> List<Text> {
+  @need_no_picking()
   at = @find_match(number)
   @undo_steps.push(:restore_reports(@reports))
   ["Struck out: {@reports.remove(at).summary()}"]
 }
 
 fn Session.clear(edit self) -> List<Text> {
+  @need_no_picking()
   @need_matches()
   @undo_steps.push(:restore_reports(replace(edit @reports, [])))
   ["All lines are closed. Type \"undo\" to reopen them."]
 }
 
 fn Session.undo(edit self) -> List<Text> {
+  @need_no_picking()
   step = @undo_steps.pop() else fail Refusal { message: "There is nothing to undo." }
   match take step {
     :drop_last_report => _ = @reports.pop()

@@ -74,3 +74,45 @@ test "the news covers the latest matches, one match or all of them" {
   reply = session.say(command)
   expect reply.count("Match ") == matches and reply.starts_with("Match {first},")
 }
+
+test "while sides are being picked, a bad pick or a change of matches is refused" {
+  before = session_after(["Ada Ben 1-0 Cy Dev", "draft", "ada"])
+  var session = copy before
+  expect session.say("pick Ada") == "Ada is taken. Pick someone else."
+  expect session.say("Ben") == "Ben is taken. Pick someone else."
+  expect session.say("Zed") == "There is no Zed line."
+  expect session.say("Somebody") == "Somebody has never played. Pick someone else."
+  expect session.say(each("season", "Ada 1-0 Zed", "remove 1", "clear", "undo"))
+    .starts_with("Finish picking sides first")
+  expect session.say("draft").contains("Waiting:  Cy (0.8)  Dev (0.8)")
+  expect session.say("map").contains("Captain: Ben")
+  expect session == before
+}
+
+test "a friend with a number in the name can be picked" {
+  var session = session_after(["Ada 5-0 Ben Cy Dev", "name Agent 47", "draft"])
+  expect session.say("agent 47").starts_with("You pick Agent 47.")
+}
+
+test "picking ends with a match or a cancellation, and neither is recorded" {
+  var session = session_after(["Ada 1-0 Ben", "draft", each("pick Ben", "cancel")])
+  expect session.say("pick Ada") == "Type \"draft\" to start picking sides."
+  expect session.say("matches") == "Match 1: Ada 1-0 Ben"
+}
+
+const phrases = "Ada 9-0 Ben Cy|Ben, Zed 0-4294967295 Cy|Ada 0-0 Ben|name Zed|name Ada|season|map|"
+  + "rankings|news all|route Ada Ben|route Ada Zed|draft|Ada|Ben|Cy|Zed|Somebody|cancel|remove 1|clear|undo"
+
+test "any conversation gets answers, and keeps the friend apart from the children" (
+  choices: List<u8>,
+  noise: List<u8>,
+) {
+  lines = phrases.split('|').list()
+  var session = session_after([])
+  for choice in choices {
+    expect not session.respond(lines[Int(choice) % lines.size]).is_empty()
+    expect League(session.reports).find(session.friend_name) is none
+  }
+
+  _ = session.respond(noise)
+}
