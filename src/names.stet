@@ -23,25 +23,39 @@ pub fn parse(text: Str) -> Text {
 
 fn is_joining_word(word: Str) -> Bool { word.lower_ascii() is "," | "and" | "&" | "v" | "vs" }
 
-// Where spaces separate names, every word is a name. Where commas do, "Big Sam" is one name.
+// Where spaces separate names, each new word is a name. Where commas do, "Big Sam" is one name.
 pub type Separator = spaces | commas
 
 pub fn separator_of(line: Str) -> Separator {
   if line.has(',') { :commas } else { :spaces }
 }
 
-pub fn parse_list(text: Str, separator: Separator) -> List<Text> {
+// `known` has names that are already in use, which stay whole even if they have spaces.
+pub fn parse_list(text: Str, separator: Separator, known: [Text] = []) -> List<Text> {
   spaced = text.replace(",", " , ")
   words = unicode.words(spaced)
   var found = List<Text>()
   for run in words.split_where(word => is_joining_word(word)) {
-    match separator {
-      :spaces => for word in run { found.push(parse(word)) }
-      :commas => if not run.is_empty() { found.push(parse(run.join(" "))) }
+    var at = 0
+    while at < run.size {
+      end = if separator == :commas { run.size } else { at + first_name_size(run[at..], known) }
+      found.push(parse(run[at..end].join(" ")))
+      at = end
     }
   }
 
   found
+}
+
+// The number of words in the longest known name that these words start with, or else 1.
+fn first_name_size(words: [Str], known: [Text]) -> Int {
+  var longest = 1
+  for name in known {
+    size = name.count(" ") + 1
+    if longest < size <= words.size and are_same(words[..size].join(" "), name) { longest = size }
+  }
+
+  longest
 }
 
 // Lists items as a sentence would: "Ada, Ben and Cy".
@@ -52,6 +66,7 @@ pub fn listed(items: [Text]) -> Text {
 
 expect parse_list("Ada Ben and Cy", :spaces) == ["Ada", "Ben", "Cy"]
 expect parse_list("Big  Sam,Ada, and Zoë", :commas) == ["Big Sam", "Ada", "Zoë"]
+expect parse_list("big sam Big Ada", :spaces, ["Big Sam"]) == ["big sam", "Big", "Ada"]
 expect parse_list("Ada 7", :spaces) fails BadName { name: "7" }
 expect are_same("ZOË", "zoe\u{308}")
 expect listed(["Ada"]) == "Ada"

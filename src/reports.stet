@@ -44,7 +44,7 @@ fn parse_score(text: Str) -> (Goals, Goals) {
 // Whether the line is an attempt at a report, even a faulty one.
 pub fn has_score(line: Str) -> Bool { unicode.words(line).any(word => is_part_of_score(word)) }
 
-pub fn parse(line: Str) -> Report {
+pub fn parse(line: Str, known_names: [Text] = []) -> Report {
   words = unicode.words(line)
   start = words.find_where(word => is_part_of_score(word)) else fail Problem.bad_score
   var end = start
@@ -53,8 +53,8 @@ pub fn parse(line: Str) -> Report {
   (home_goals, away_goals) = parse_score(words[start..end].join(" "))
 
   separator = names.separator_of(line)
-  home = names.parse_list(words[..start].join(" "), separator)
-  away = names.parse_list(words[end..].join(" "), separator)
+  home = names.parse_list(words[..start].join(" "), separator, known_names)
+  away = names.parse_list(words[end..].join(" "), separator, known_names)
   if home.is_empty() or away.is_empty() { fail Problem.empty_side }
 
   var seen = Set<Text>()

@@ -253,9 +253,25 @@ fn Session.name_friend(edit self, typed: Str?) -> List<Text> {
   ["The dotted line is now the {name} line. Please do not sit on {name}."]
 }
 
+fn Session.names_with_spaces(self) -> List<Text> {
+  var found = Set<Text>()
+  if @friend_name.has(' ') { found.add(@friend_name) }
+  for report in @reports {
+    for name in report.home {
+      if name.has(' ') { found.add(name) }
+    }
+
+    for name in report.away {
+      if name.has(' ') { found.add(name) }
+    }
+  }
+
+  found.keys()
+}
+
 fn Session.record(edit self, line: Str) -> List<Text> {
   @need_no_picking()
-  report = reports.parse(line)
+  report = reports.parse(line, @names_with_spaces())
   if report.players().any(name => names.are_same(name, @friend_name)) {
     fail Refusal { message: "{@friend_name} is imaginary. List only the children you could see." }
   }

@@ -21,6 +21,12 @@ test "matches are recorded, removed and brought back" {
   expect session.say("undo") == "There is nothing to undo."
 }
 
+test "a known name isn't split into two children for want of a comma" {
+  var session = session_after(["Big Sam, Ada 1-0 Ben", "name Mr Nobody"])
+  expect session.say("Big Sam 2-0 Ada Ben") == "Match 2: Big Sam 2-0 Ada, Ben"
+  expect session.say("Ada Mr Nobody 1-0 Ben").starts_with("Mr Nobody is imaginary.")
+}
+
 test "a mistyped line gets one line in reply, and changes nothing" {
   before = session_after(["Ada 1-0 Ben"])
   var session = copy before
