@@ -56,19 +56,63 @@ pub fn find(outcomes: [Outcome]) -> Friend {
     }
   }
 
-  strength = best_strength(outcomes.map(outcome => outcome.surprise()).sorted())
+  // No other appearances would leave less error, and nor would any other strength.
+  claim every at, outcome in outcomes {
+    error(outcome, result.strength, result.sides[at]) == least_error(outcome, result.strength)
+  }
+
+  claim every rival: Tenths {
+    if rival >= 0 {
+      total_error(outcomes, result.strength) <= total_error(outcomes, rival)
+    }
+  }
+
+  surprises = outcomes.map(outcome => outcome.surprise())
+  spec by_match = surprises
+  rising = surprises.sorted()
+  strength = best_strength(rising)
+  prove every rival: Tenths {
+    total_error(outcomes, rival) == total_error(outcomes, 0) - total_gain(rising, rival)
+  } by {
+    gain_is_error_removed(outcomes, by_match, rival)
+    permutation_sum(by_match, rising, surprise => gain_of(surprise, rival))
+  }
+
   Friend { strength, sides: outcomes.map(outcome => outcome.friend_side(strength)) }
 }
 
 // The strength that removes the most squared error. Whatever its strength, a friend helps with
 // the largest few surprises, and suits them best at their mean. So only those means are tried.
 fn best_strength(surprises: [Tenths]) -> Tenths {
+  proved require surprises.is_sorted() and surprises.all(surprise => surprise >= 0)
+  claim result >= 0
+  claim every rival: Tenths {
+    if rival >= 0 {
+      total_gain(surprises, rival) <= total_gain(surprises, result)
+    }
+  }
+
   var best = 0, best_gain = i128(0), total = 0
   for at, surprise in reverse surprises {
+    invariant best >= 0 and total >= 0 and total == surprises[at..].sum()
+    invariant best_gain <= total_gain(surprises[at..], best)
+    invariant every rival: Tenths {
+      if rival >= 0 { total_gain(surprises[at..], rival) <= best_gain }
+    }
+
     total += surprise
     count = surprises.size - at
     mean = (2 * total + count) / (2 * count)
     gain = i128(mean) * (2 * total - count * mean)
+    prove surprises[at..].all(larger => larger >= surprise)
+    proof gain_from_all(surprises[at..], mean)
+    prove every rival: Tenths {
+      if 0 <= rival <= 2 * surprise { total_gain(surprises[at..], rival) <= gain }
+    } by {
+      gain_from_all(surprises[at..], rival)
+      mean_is_best(total, count, mean, rival)
+    }
+
     if gain > best_gain {
       best = mean
       best_gain = gain
@@ -76,4 +120,70 @@ fn best_strength(surprises: [Tenths]) -> Tenths {
   }
 
   best
+}
+
+// What the claims mean by an upset, and by how well a friend explains one.
+
+spec fn underdogs(outcome: Outcome) -> Side? {
+  gap = outcome.real - outcome.predicted
+  if outcome.predicted < 0 and outcome.real >= 0 and gap >= 20 { return :home }
+  if outcome.predicted > 0 and outcome.real <= 0 and gap <= -20 { return :away }
+  none
+}
+
+spec fn error(outcome: Outcome, strength: Int, side: Side?) -> Int {
+  help = if side == :home { strength } else if side == :away { -strength } else { 0 }
+  gap = outcome.real - (outcome.predicted + help)
+  gap * gap
+}
+
+// The friend may join the underdogs in an upset, or stay away.
+spec fn least_error(outcome: Outcome, strength: Int) -> Int {
+  min(error(outcome, strength, underdogs(outcome)), error(outcome, strength, none))
+}
+
+spec fn total_error(outcomes: [Outcome], strength: Int) -> Int {
+  outcomes.sum(outcome => least_error(outcome, strength))
+}
+
+// The squared error that a friend removes from one match.
+spec fn gain_of(surprise: Int, strength: Int) -> Int {
+  max(strength * (2 * surprise - strength), 0)
+}
+
+spec fn total_gain(surprises: [Int], strength: Int) -> Int {
+  surprises.sum(surprise => gain_of(surprise, strength))
+}
+
+proof fn gain_is_error_removed(outcomes: [Outcome], surprises: [Int], strength: Int) {
+  require surprises.size == outcomes.size
+  require every at, outcome in outcomes {
+    surprises[at]
+      == if underdogs(outcome) is none { 0 } else { (outcome.real - outcome.predicted).abs() }
+  }
+
+  claim total_error(outcomes, strength)
+    == total_error(outcomes, 0) - total_gain(surprises, strength)
+
+  if outcomes.size > 0 {
+    gain_is_error_removed(outcomes[1..], surprises[1..], strength)
+    prove least_error(outcomes[0], strength)
+      == least_error(outcomes[0], 0) - gain_of(surprises[0], strength)
+  }
+}
+
+// Playing in every one of these matches is one option, and it's the best if it helps in each.
+proof fn gain_from_all(surprises: [Int], strength: Int) {
+  spec from_all = strength * (2 * surprises.sum() - surprises.size * strength)
+  claim total_gain(surprises, strength) >= from_all
+  claim if surprises.all(surprise => 0 <= strength <= 2 * surprise) {
+    total_gain(surprises, strength) == from_all
+  }
+
+  if surprises.size > 0 { gain_from_all(surprises[1..], strength) }
+}
+
+proof fn mean_is_best(total: Int, count: Int, mean: Int, rival: Int) {
+  require count > 0 and -count <= 2 * (total - count * mean) <= count
+  claim rival * (2 * total - count * rival) <= mean * (2 * total - count * mean)
 }
