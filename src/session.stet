@@ -69,6 +69,9 @@ pub fn Session.respond(edit self, typed: [u8]) -> List<Text> {
 }
 
 fn Session.obey(edit self, typed: [u8]) -> List<Text> {
+  // A line that is refused changes nothing.
+  claim if fails { identical(self, old self) }
+
   text = typed.utf8() else fail Refusal { message: "That line is not UTF-8 text." }
   line = unicode.words(text).join(" ")
   if line.char_list().any(c => c.is_unsafe_to_print()) {
