@@ -36,10 +36,12 @@ pub fn Tomorrow.briefing(self, known: Network, screen: Display) -> List<Text> {
 pub fn Tomorrow.pick(edit self, known: Network, yours: Player, screen: Display) -> List<Text> {
   require @draft.turn() == :home
 
+  // allow(slow-guard): checking a pick costs far less than drawing it.
   @draft.pick(yours)
   var reply: List<Text> = [screen.paint(:bold, "You pick {known.name(yours)}.")]
   reply.append(@draw_latest(known, screen))
   if @captain.choose(known, @draft.waiting) is some(theirs) {
+    // allow(slow-guard): as above.
     @draft.pick(theirs)
     reply.push(screen.paint(:bold, "The captain picks {known.name(theirs)}."))
     reply.append(@draw_latest(known, screen))
