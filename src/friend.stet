@@ -75,7 +75,6 @@ pub fn find(outcomes: [Outcome]) -> Friend {
     total_error(outcomes, rival) == total_error(outcomes, 0) - total_gain(rising, rival)
   } by {
     gain_is_error_removed(outcomes, by_match, rival)
-    permutation_sum(by_match, rising, surprise => gain_of(surprise, rival))
   }
 
   Friend { strength, sides: outcomes.map(outcome => outcome.friend_side(strength)) }
