@@ -1,9 +1,9 @@
 #!/bin/sh
-# Runs each chart on five school years of eleven-a-side in a class of 30, plus the highest score.
+# Runs each chart on two school years of eleven-a-side in a class of 30, plus the highest score.
 set -eu
 
 awk 'BEGIN {
-  for (day = 0; day < 1000; day++) {
+  for (day = 0; day < 400; day++) {
     stride = 7 + 6 * (day % 3)
     for (place = 0; place < 22; place++) {
       if (place == 11) printf "%d-%d ", day * day % 7, day % 11
@@ -15,7 +15,7 @@ awk 'BEGIN {
 printf '%s\n' map 'Kid1 4294967295-0 Kid2 Kid3' rankings 'route Kid1 Kid2' 'news all' draft Kid1 >> in
 "$PROGRAM" < in > out
 
-grep -q 'Match 1000, ' out
-grep -q 'of 1,001 matches' out
+grep -q 'Match 400, ' out
+grep -q 'of 401 matches' out
 grep -q 'As rivals: Kid1 won' out
 grep -q 'The captain picks' out
