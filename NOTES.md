@@ -16,3 +16,24 @@
 5. Given the children's ratings, no other strength or appearances would explain the upsets better.
 6. When we pick sides we take turns, nobody is picked twice, and nobody is left out.
 7. A line that I mistype changes nothing, and never ends the session.
+
+## Other rules
+- A score may be written `3-1`, `3 - 1` or `3:1`, and goals have to fit in 32 bits.
+- A name starts with a letter, ignores case and keeps its first spelling. In a list of names,
+  `and`, `&`, `v` and `vs` separate them too.
+- A child can't be listed twice in a match, or share a name with the friend, who is "Somebody"
+  until named.
+- If a child's name is also a command, begin the result with `match`, or the pick with `pick`.
+- The same matches always give the same answer, but a new one can change what an earlier one meant.
+- The friend stays out of an upset that is at most half the friend's strength.
+- Without an upset there is no dotted line, and the friend can't be ranked or picked.
+- Equal ratings share a rank. Pulling ahead from level counts as overtaking, and a child's first
+  match doesn't. Earlier ratings leave out the friend's goals, as they are known now.
+- The map fits the terminal's width at the start, or 80 columns in a pipe. A caption that doesn't
+  fit becomes a footnote, and a map whose lines don't fit says how wide a window it needs.
+- You pick first, and get any odd one out. Each pick redraws the map from the last match on, and
+  `map` draws all of it. The matches can't be changed meanwhile.
+- The captain takes whoever seems best, with a secret opinion of the friend that changes with each
+  draft. The captain's glances warn you, but may be false alarms.
+- The friend turns up tomorrow as often as in the season. Tomorrow's score is imagined, and isn't
+  recorded.
