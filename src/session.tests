@@ -109,10 +109,14 @@ test "picking ends with a match or a cancellation, and neither is recorded" {
 const phrases = "Ada 9-0 Ben Cy|Ben, Zed 0-4294967295 Cy|Ada 0-0 Ben|name Zed|name Ada|season|map|"
   + "rankings|news all|route Ada Ben|route Ada Zed|draft|Ada|Ben|Cy|Zed|Somebody|cancel|remove 1|clear|undo"
 
+// Most lines analyze the season again, so a conversation of thousands would take minutes.
+type Conversation = List<u8> where it.size <= 40
+
 test "any conversation gets answers, and keeps the friend apart from the children" (
-  choices: List<u8>,
+  choices: Conversation,
   noise: List<u8>,
 ) {
+  set_time_limit(120s)
   lines = phrases.split('|').list()
   var session = session_after([])
   for choice in choices {
