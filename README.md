@@ -15,43 +15,45 @@ Type `season` for a made-up season, or type your own results:
     map
 
 ```
-       ╭─────────────────── Cy
-       │ ╭───────────────── Ben
-       │ │ ╭─────────────── Ada
-       │ │ │   ╭─────────── Dev
-       │ │ │   │ ╭───────── Eli
-       │ │ │   │ │ ╭─────── Fay
-       │ │ │   │ │ │ ╭┄┄┄┄┄ Mr Nobody (?)
-      ╔╧═╧═╧═══╧═╧═╧═╧╗     Match 1, Bike Sheds
-      ║C B A v D E F ?║     0  Ada, Ben, Cy
-      ╚╤═╤═╤═══╤═╤═╤═╤╝     6  Dev, Eli, Fay
-       │ │ │   │ │ │ ╰┄╮    UPSET: winners should have lost by 2.4.
-       │ ╰─┼─╮ │ │ │   ┆    With Mr Nobody, they'd have won by 6.0.
-       │ ╭─┼─┼─╯ │ │   ┆
-       │ │ │ ╰─╮ │ │   ┆
-       ╰─┼─┼─╮ │ │ │   ┆
-       ╭─┼─┼─┼─┼─╯ │   ┆
-       │ │ │ ╰─┼─╮ │   ┆
-      ╔╧═╧═╧═══╧═╧═╧╗  ┆    Match 2, Wet Paint
-      ║E D A v B C F║  ┆    4  Ada, Dev, Eli
-      ╚╤═╤═╤═══╤═╤═╤╝  ┆    2  Ben, Cy, Fay
-       │ ╰─┼─╮ │ │ │   ┆
-       │ ╭─┼─┼─╯ │ │   ┆
-       │ │ │ ╰─╮ │ │   ┆
-       ╰─┼─┼─╮ │ │ │   ┆
-       ╭─┼─┼─┼─┼─╯ │   ┆
-       │ │ │ ╰─┼─╮ │   ┆
-      ╔╧═╧═╧═══╧═╧═╧╗  ┆    Match 3, Lost Property
-      ║C B A v D E F║  ┆    4  Ada, Ben, Cy
-      ╚╤═╤═╤═══╤═╤═╤╝  ┆    1  Dev, Eli, Fay
-       │ │ │   │ │ │   ┆
-       │ │ │   │ │ │   ╰┄┄┄ 1. Mr Nobody, worth 8.4
-       │ │ ╰───┼─┼─┼─────── 2. Ada, worth 2.0
-       │ ╰─────┼─┼─┼─────── 3. Ben, worth 1.1
-       ╰───────┼─┼─┼─────── 3. Cy, worth 1.1
-               ╰─┼─┼─────── 5. Dev, worth 0.9
-                 ╰─┼─────── 5. Eli, worth 0.9
-                   ╰─────── 7. Fay, worth 0.0
+   ╭┄┄┄┄┄┄┄┄┄┄┄┄┄┄┄┄┄┄┄┄┄┄┄ Mr Nobody (?)
+   ┆   ╭─────────────────── Cy
+   ┆   │ ╭───────────────── Ben
+   ┆   │ │ ╭─────────────── Ada
+   ┆   │ │ │   ╭─────────── Dev
+   ┆   │ │ │   │ ╭───────── Eli
+   ┆   │ │ │   │ │ ╭─────── Fay
+   ┆  ╔╧═╧═╧═══╧═╧═╧╗       Match 1, Bike Sheds
+   ┆  ║C B A v D E F║       0  Ada, Ben, Cy
+   ┆  ╚╤═╤═╤═══╤═╤═╤╝       6  Dev, Eli, Fay
+   ┆   │ ╰─┼─╮ │ │ │
+   ┆   │ ╭─┼─┼─╯ │ │
+   ┆   │ │ │ ╰─╮ │ │
+   ┆   ╰─┼─┼─╮ │ │ │
+   ┆   ╭─┼─┼─┼─┼─╯ │
+   ┆   │ │ │ ╰─┼─╮ │
+   ┆  ╔╧═╧═╧═══╧═╧═╧╗       Match 2, Wet Paint
+   ┆  ║E D A v B C F║       4  Ada, Dev, Eli
+   ┆  ╚╤═╤═╤═══╤═╤═╤╝       2  Ben, Cy, Fay
+   ╰┄╮ │ │ │   │ │ │
+     ┆ │ ╰─┼─╮ │ │ │
+     ┆ │ ╭─┼─┼─╯ │ │
+     ┆ │ │ │ ╰─╮ │ │
+     ┆ ╰─┼─┼─╮ │ │ │
+     ┆ ╭─┼─┼─┼─┼─╯ │
+     ┆ │ │ │ ╰─┼─╮ │
+    ╔╧═╧═╧═╧═══╧═╧═╧╗       Match 3, Lost Property
+    ║? C B A v D E F║       4  Ada, Ben, Cy
+    ╚╤═╤═╤═╤═══╤═╤═╤╝       1  Dev, Eli, Fay
+     ┆ │ │ │   │ │ │        UPSET: winners should have lost by 5.2.
+     ┆ │ │ │   │ │ │        With Mr Nobody, they'd have won by 3.0.
+     ┆ │ │ │   │ │ │
+     ╰┄┼┄┼┄┼┄┄┄┼┄┼┄┼┄┄┄┄┄┄┄ 1. Mr Nobody, worth 8.2
+       │ │ │   ╰─┼─┼─────── 2. Dev, worth 1.9
+       │ │ │     ╰─┼─────── 2. Eli, worth 1.9
+       │ │ │       ╰─────── 4. Fay, worth 1.8
+       │ │ ╰─────────────── 5. Ada, worth 0.2
+       │ ╰───────────────── 6. Ben, worth 0.1
+       ╰─────────────────── 6. Cy, worth 0.1
 ```
 
 Follow a line downward, and go straight on at each `┼`. The dotted line is the friend's.

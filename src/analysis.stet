@@ -29,7 +29,7 @@ pub fn analyze(played: League) -> Analysis {
   var best = settle(played, List.filled(played.matches.size, false))
   for _ in 0..guesses {
     candidate = settle(played, played.matches.map(_ => rng.chance(0.5)))
-    if candidate.cost() < best.cost() { best = candidate }
+    if candidate.cost(played) < best.cost(played) { best = candidate }
   }
 
   best
@@ -69,14 +69,23 @@ fn settle(played: League, doubts: [Bool]) -> Analysis {
 }
 
 // What the ratings minimize, plus the cost of believing in each appearance.
-fn Analysis.cost(self) -> F64 {
-  var total = cost_of_appearance * F64(@friend.appearances())
+fn Analysis.cost(self, played: League) -> F64 {
+  var total = cost_of_appearance * F64(@friend.appearances()) + @cost_of_hindsight(played)
   for rating in @ratings { total += F64(rating - ratings.newcomer).powi(2) }
   for at, outcome in @outcomes {
     total += F64(outcome.real - outcome.predicted - @friend.effect(at)).powi(2)
   }
 
   total
+}
+
+// Before the first match, only being outnumbered marks a side as the underdogs. So when it and a
+// later match contradict each other, the later one is the likelier upset, whichever was bigger.
+fn Analysis.cost_of_hindsight(self, played: League) -> F64 {
+  first = played.matches.first() else return 0.0
+  side = @friend.sides[0] else return 0.0
+  is_outnumbered = first.team(side).players.size < first.team(side.other()).players.size
+  if is_outnumbered { 0.0 } else { F64(@friend.strength).powi(2) / 2.0 }
 }
 
 // The children's ratings as of an earlier day, given what is now known about the friend.

@@ -28,6 +28,13 @@ test "results that make sense need no friend" {
     == 0
 }
 
+test "when an opening rout is reversed, the reversal is the upset" {
+  rout = "Ada Ben Cy 0-{each(5..12)} Dev Eli Fay"
+  reversal = "Ada Ben Cy {each(2..6)}-1 Dev Eli Fay"
+  expect analyze(league_of([rout, reversal])).friend.sides == [none, :home]
+  expect analyze(league_of([rout, rout, reversal])).friend.sides == [none, none, :home]
+}
+
 test "ordinary luck isn't bent into an upset" {
   played = league_of(["Ada 1-0 Ben", "Ada 0-1 Ben", "Ada 0-1 Ben", "Ada 0-1 Ben", "Cy 3-0 Ada"])
   expect analyze(played).friend.appearances() == 0
