@@ -79,7 +79,12 @@ Each child is worth some goals, and a side should win by the difference between 
 The ratings are a least-squares fit to the real margins, pulled toward 1.0 each. An upset is a win
 or a draw by the side that should have lost, two goals or more from the prediction. The friend has
 one strength, and joins the underdogs wherever that helps. The children are then rated again
-without the friend's goals, and so on until it settles.
+without the friend's goals, and so on until an answer repeats.
+
+Usually it has then settled. But ratings are rounded to tenths, and in about one season in a hundred
+that sends it around in a circle: the ratings for a friend worth 4.3 call for one worth 4.4, and the
+other way about. The printed friend is still the best for the printed ratings, but a rating can be
+about 0.1 from the fit for that friend.
 
 ## How sure it is
 Proved, for whatever predictions the children's ratings give:

@@ -19,7 +19,7 @@ const cost_of_appearance = F64(friend.least_upset * friend.least_upset)
 
 // These bound the search's effort, and not what it can be given.
 const guesses = 100
-const max_rounds = 30
+const rounds_per_guess = 30
 
 // A few upsets can cover for each other, so doubting one match at a time doesn't find them. This
 // makes many guesses at which matches to doubt, and keeps the best explanation. The guesses come
@@ -32,7 +32,7 @@ pub fn analyze(played: League) -> Analysis {
     if candidate.cost(played) < best.cost(played) { best = candidate }
   }
 
-  best
+  finish(played, best)
 }
 
 // Rates the children on these margins, and then finds the friend that suits those ratings.
@@ -47,7 +47,7 @@ fn explain(played: League, take earned: List<Tenths?>) -> Analysis {
 }
 
 // Rates the children without the doubted matches. Then it rates them on every match, less the
-// friend's goals, until nothing changes.
+// friend's goals, until nothing changes or the guess has had its rounds.
 fn settle(played: League, doubts: [Bool]) -> Analysis {
   trusted = List.filled_by(doubts.size, at => if doubts[at] {
     none
@@ -56,16 +56,26 @@ fn settle(played: League, doubts: [Bool]) -> Analysis {
   })
 
   var current = explain(played, trusted)
-  for _ in 0..max_rounds {
-    earned = List.filled_by(
-      current.outcomes.size,
-      at => some(current.outcomes[at].real - current.friend.effect(at)),
-    )
+  for _ in 0..rounds_per_guess {
+    earned = current.margins_less_friend()
     if earned == current.earned { break }
     current = explain(played, earned)
   }
 
   current
+}
+
+// Huge scores need more rounds than a guess gets, so the best guess carries on until an answer
+// repeats. Waiting for nothing to change could take forever: ratings are rounded to tenths, and
+// that can leave two strengths that each lead to the other.
+fn finish(played: League, take best: Analysis) -> Analysis {
+  var current = best, seen = Set<Friend>()
+  while seen.add(current.friend) { current = explain(played, current.margins_less_friend()) }
+  current
+}
+
+fn Analysis.margins_less_friend(self) -> List<Tenths?> {
+  List.filled_by(@outcomes.size, at => some(@outcomes[at].real - @friend.effect(at)))
 }
 
 // What the ratings minimize, plus the cost of believing in each appearance.

@@ -1,4 +1,5 @@
-import ./playground { Lunchtime, league_of, reports_of }
+import ./playground { Lunchtime, class_of, free_for_all, league_of, reports_of }
+import ./reports { Goals }
 import ./season
 
 test "the friend is found when the three smallest beat everyone" {
@@ -66,4 +67,79 @@ test "the ratings' history ends at the published ratings" (lunchtimes: List<Lunc
   played = League(reports_of(lunchtimes))
   found = analyze(played)
   expect found.ratings_after(played, played.matches.size) == found.ratings
+}
+
+// The children's ratings, once this friend's goals are taken off the scores.
+fn ratings_given(played: League, helper: Friend) -> List<Tenths> {
+  margins = List.filled_by(played.matches.size, at => {
+    home = 10 * Int(played.matches[at].home.goals)
+    away = 10 * Int(played.matches[at].away.goals)
+    some(match helper.sides[at] {
+      some(:home) => (home - helper.strength) - away
+      some(:away) => home - (away - helper.strength)
+      none => home - away
+    })
+  })
+
+  ratings.fit(played.children.size, played.matches, margins)
+}
+
+fn friend_given(played: League, rated: [Tenths]) -> Friend {
+  friend.find(played.matches.map(game => Outcome {
+    predicted: ratings.predicted_margin(game, rated),
+    real: ratings.real_margin(game),
+  }))
+}
+
+fn drawn_league(seed: Int, most_goals: Goals) -> League {
+  var rng = random.new(seed)
+  class = class_of(rng.between(2, 10))
+  League(List.filled_by(rng.between(1, 15), _ => free_for_all(edit rng, class, most_goals)))
+}
+
+test "the ratings are the fit for the published friend, or in a few seasons a tenth from it" {
+  set_time_limit(120s)
+  var inexact = 0
+  for seed in 0..1000 {
+    played = drawn_league(seed, 12)
+    found = analyze(played)
+    fitted = ratings_given(played, found.friend)
+    expect played.everyone().all(child => (found.ratings[child] - fitted[child]).abs() <= 1)
+    if found.ratings != fitted { inexact += 1 }
+  }
+
+  expect inexact <= 10
+}
+
+test "more rounds only lead back to the published ratings, however high the scores" {
+  played = drawn_league(each(0..40), each(12, 999, Goals.max_value()))
+  published = analyze(played).ratings
+  var rated = copy published, passed = Set<List<Tenths>>()
+  while passed.add(rated) { rated = ratings_given(played, friend_given(played, rated)) }
+  expect rated == published
+}
+
+test "a season of huge scores settles, though it takes more rounds than a guess gets" {
+  played = league_of(["Ada Ben 969-22 Cy", "Ada 64-279 Ben Dev Cy", "Eli Ada 146-751 Ben Cy Dev"])
+  found = analyze(played)
+  expect found.ratings == ratings_given(played, found.friend)
+}
+
+test "where rounding leaves no strength that settles, the friend suits the published ratings" {
+  played = league_of([
+    "Mo, Ada 2-0 Abe",
+    "Cy 9-8 Mo, Ada, Wes",
+    "Wes 0-1 Abe",
+    "Abe, Wes, Ada 5-1 Mo",
+    "Ada, Abe, Mo 2-2 Wes",
+    "Mo, Cy 7-12 Wes, Ada",
+  ])
+  found = analyze(played)
+  for strength in 0..=200 {
+    rival = Friend { ..found.friend, strength }
+    expect friend_given(played, ratings_given(played, rival)) != rival
+  }
+
+  expect found.friend.strength == 44 and found.friend == friend_given(played, found.ratings)
+  expect found.ratings == ratings_given(played, Friend { ..found.friend, strength: 43 })
 }

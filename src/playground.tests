@@ -1,7 +1,8 @@
 // Generated playgrounds, which the other tests share.
+import random { Rng }
 import ./league { League }
 import ./network { Network }
-import ./reports { Report }
+import ./reports { Goals, Report }
 
 pub type Place = home | away | resting
 pub type FewGoals = u32 where it <= 12
@@ -30,6 +31,21 @@ pub fn reports_of(lunchtimes: [Lunchtime]) -> List<Report> {
   })
 
   all.filter(report => not report.home.is_empty() and not report.away.is_empty())
+}
+
+// Every name starts with the same letter, so all but one of them need some other badge.
+pub fn class_of(size: Size) -> List<Text> { List.filled_by(size, at => "Kid{at}") }
+
+// Any of the class may play, on sides of any sizes, and the score has nothing to do with who did.
+pub fn free_for_all(edit rng: Rng, class: [Text], most_goals: Goals) -> Report {
+  playing = rng.sample(class, rng.between(2, class.size))
+  cut = rng.between(1, playing.size - 1)
+  Report {
+    home: playing[..cut],
+    home_goals: Goals(rng.between(0, most_goals)),
+    away_goals: Goals(rng.between(0, most_goals)),
+    away: playing[cut..],
+  }
 }
 
 pub fn league_of(lines: [Str]) -> League { League(lines.map(line => reports.parse(line))) }
