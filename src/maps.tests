@@ -2,18 +2,30 @@ import ./display { Display }
 import ./playground { Lunchtime, Place, network_of, reports_of }
 import ./reports { Report }
 import ./season
-import ./tracer { trace_all }
+import ./tracer { captions, trace_all }
 
-// Each line has to lead from a name, through just that player's teams, to the same name.
-fn expect_true_map(reported: [Report]) {
+// Each line has to lead from a name, through just that player's teams, to the same name. Each
+// interchange has to be captioned with its own match.
+fn expect_true_map(reported: [Report], screen: Display = Display {}) {
   known = Network(reported, "Nobody")
-  journeys = trace_all(diagram.draw(whole_season(known), Display {}))
+  printed = diagram.draw(whole_season(known), screen)
+  journeys = trace_all(printed)
   var expected = Set.of(reported.flat_map(report => report.players()))
-  if known.has_friend() { expected.add("Nobody (?)") }
-  expect journeys.map(journey => journey.start).sorted() == expected.keys().sorted()
+  if known.has_friend() { expected.add("Nobody") }
+  expect journeys.map(journey => journey.name()).sorted() == expected.keys().sorted()
+
+  written = captions(printed)
+  expect written.size == reported.size
+  for at, report in reported {
+    home = "{report.home_goals} {report.home.join(", ")}"
+    away = "{report.away_goals} {report.away.join(", ")}"
+    expect written[at].starts_with("Match {at + 1}, ")
+    expect written[at].cut_text(" UPSET").0.ends_with(" {home} {away}")
+  }
 
   for journey in journeys {
-    name = journey.start.trim_suffix(" (?)")
+    name = journey.name()
+    expect (journey.badge() == '?') == (name == "Nobody")
     expect journey.is_dotted == (name == "Nobody")
     expect journey.end.contains(". {name}, worth")
     expect journey.places == List.filled_by(reported.size, at => {
@@ -30,6 +42,17 @@ test "every line can be followed, whoever plays" (lunchtimes: List<Lunchtime>) {
 
 test "every line can be followed through a made-up season" {
   expect_true_map(season.make_up(each(0..30), "Nobody").reports)
+}
+
+test "each line shows its own badge, whatever the names" {
+  lines = [
+    "Sam, Sally, sid, Big Sam 5-0 Émile, Vic, vera, ßeta",
+    "小明, Ada, שרה 1-1 Sam, Ｗei, Little Sam",
+    "Ada 9-0 Sally, vera, 小明, Wolfeschlegelsteinhausenbergerdorff",
+  ]
+  expect_true_map(lines.map(line => reports.parse(line)), Display {
+    columns: each(40, 60, 80, 200),
+  })
 }
 
 test "a small map" {
