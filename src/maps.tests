@@ -1,12 +1,13 @@
+import random
 import ./display { Display }
-import ./playground { Lunchtime, Place, network_of, reports_of }
+import ./playground { Lunchtime, Place, class_of, free_for_all, network_of, reports_of }
 import ./reports { Report }
 import ./season
 import ./tracer { captions, trace_all }
 
 // Each line has to lead from a name, through just that player's teams, to the same name. Each
 // interchange has to be captioned with its own match.
-fn expect_true_map(reported: [Report], screen: Display = Display {}) {
+fn expect_true_map(reported: [Report], screen: Display = Display {}) -> List<Text> {
   known = Network(reported, "Nobody")
   printed = diagram.draw(whole_season(known), screen)
   journeys = trace_all(printed)
@@ -34,14 +35,44 @@ fn expect_true_map(reported: [Report], screen: Display = Display {}) {
       if reported[at].away.has(name) or side == :away { Place.away } else { Place.resting }
     })
   }
+
+  // A row that the terminal wrapped would cut every line, so the map fits, or says what it needs.
+  track = printed.filter(line => line.starts_with(" "))
+  widest = track.map(line => unicode.display_width(line)).max() else 0
+  if widest > screen.columns {
+    expect printed.last() == "This map needs a window {widest} columns wide."
+  }
+
+  printed
 }
 
 test "every line can be followed, whoever plays" (lunchtimes: List<Lunchtime>) {
-  expect_true_map(reports_of(lunchtimes) + [reports.parse("Ada 1-0 Ben")])
+  _ = expect_true_map(reports_of(lunchtimes) + [reports.parse("Ada 1-0 Ben")])
 }
 
 test "every line can be followed through a made-up season" {
-  expect_true_map(season.make_up(each(0..30), "Nobody").reports)
+  _ = expect_true_map(season.make_up(each(0..30), "Nobody").reports)
+}
+
+test "every line can be followed in a class of any size, however uneven the sides" {
+  size = each(2..=40)
+  var rng = random.new(size)
+  _ = expect_true_map(List.filled_by(8, _ => free_for_all(edit rng, class_of(size), 12)))
+}
+
+test "a class of 30 can be followed for a school year, with every label a footnote" {
+  set_time_limit(120s)
+  var rng = random.new(30)
+  printed = expect_true_map(List.filled_by(200, _ => {
+    playing = rng.sample(class_of(30), 22)
+    reports.parse(
+      "{playing[..11].join(" ")} {rng.below(9)}-{rng.below(9)} {playing[11..].join(" ")}"
+    )
+  }))
+
+  // There are 31 lines, with the friend's, and each has a label at both ends.
+  expect printed.count(line => line.starts_with("[")) == 200 + 2 * 31
+  expect printed.last() == "This map needs a window 81 columns wide."
 }
 
 test "each line shows its own badge, whatever the names" {
@@ -50,7 +81,7 @@ test "each line shows its own badge, whatever the names" {
     "小明, Ada, שרה 1-1 Sam, Ｗei, Little Sam",
     "Ada 9-0 Sally, vera, 小明, Wolfeschlegelsteinhausenbergerdorff",
   ]
-  expect_true_map(lines.map(line => reports.parse(line)), Display {
+  _ = expect_true_map(lines.map(line => reports.parse(line)), Display {
     columns: each(40, 60, 80, 200),
   })
 }

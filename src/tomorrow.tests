@@ -1,4 +1,4 @@
-import ./playground { Place, network_of }
+import ./playground { Place, class_of, free_for_all, network_of }
 import ./tracer { trace_all }
 
 // Picks the best player left each time, starting with the friend, and returns the last reply.
@@ -25,6 +25,35 @@ test "after every pick, each line leads to the side that it's on" {
       expect (journey.places[1] == Place.away) == game.draft.theirs.has(player)
     }
   }
+}
+
+test "a class of 30 can be followed to the sides that the replies name, with nobody left out" {
+  set_time_limit(120s)
+  var rng = random.new(1)
+  known = Network(List.filled_by(12, _ => free_for_all(edit rng, class_of(30), 12)), "Nobody")
+  var game = Tomorrow(known, 1), picked = Map<Text, Place>()
+  while rng.choice(game.draft.waiting) is some(choice) {
+    reply = game.pick(known, choice, Display {})
+    for at, line in reply {
+      (start, some(rest)) = line.cut_text("pick") else continue
+      (name, place) = match start {
+        "You " => (rest.trim_prefix(" "), Place.home)
+        "The captain " => (rest.trim_prefix("s "), Place.away)
+        else => continue
+      }
+
+      expect (place == :home) == (picked.size % 2 == 0) and not picked.has(name.trim_suffix("."))
+      picked[name.trim_suffix(".")] = place
+      map_size = reply[at..].find("") else panic("a blank line follows a map")
+      journeys = trace_all(reply[at..at + map_size])
+      expect journeys.size == 31
+      for journey in journeys {
+        expect journey.places[1] == (picked.get(journey.name()) else Place.resting)
+      }
+    }
+  }
+
+  expect picked.size == 31
 }
 
 test "a friend who played one match in three turns up about that often, and decides the match" {
