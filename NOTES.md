@@ -6,6 +6,8 @@
 - **What is an upset?** Here it is a match that the side predicted to lose won or drew, with the
   prediction out by two goals or more. The friend plays only in upsets, so a favorite who wins by
   far too many is left unexplained.
+- **Should plain luck be put down to the friend?** Here it is, since the spec has the friend explain
+  the upsets. So nearly any real season gets a dotted line, as README.md's figures show.
 - **Which gives way when the ratings and the friend can't both be exact?** Rounding to tenths can
   leave no pair in which each is the best for the other. Here rule 5 holds, and a rating may be 0.1
   out. Keeping only pairs that settle would often print a much worse explanation.

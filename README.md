@@ -87,6 +87,18 @@ other way about. The printed friend is still the best for the printed ratings, b
 about 0.1 from the fit for that friend.
 
 ## How sure it is
+**The dotted line explains the upsets, but it isn't evidence that anyone played.** Luck makes upsets
+too, and the tool can't tell the difference. The tests measure this on 200 seasons of each kind:
+
+| Seasons of 15 matches | Result |
+|-|-|
+| Its own made-up ones, with a friend worth about 8 goals and less than a goal of luck | Exactly the friend's matches, in at least 190 |
+| Realistic luck, and no friend | A friend is reported in 190, about twice a season |
+| Realistic luck, and a friend worth 6 goals | 200 of 600 appearances are found, and 337 false ones added |
+
+"Realistic" is ten children shuffled into five a side, with Poisson goals: two a side on average,
+plus the favorites' lead.
+
 Proved, for whatever predictions the children's ratings give:
 - The friend plays for at most one side in a match, only for underdogs who won or drew, and only
   where that brings the predicted margin closer to the real one.
@@ -102,7 +114,6 @@ Only tested:
 - That each printed line leads from its name through the right teams to the end. The tests follow
   the characters, without color, on generated maps.
 - The ratings, against a slower solver.
-- Fitting the ratings and the friend together, which is a search and can miss the best pair. It
-  finds exactly the friend's real matches in at least 190 of 200 made-up seasons.
+- Fitting the ratings and the friend together, which is a search and can miss the best pair.
 - Reading results, the rankings, routes and announcements, the captain, and that no input crashes
   the session.
