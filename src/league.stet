@@ -38,12 +38,40 @@ pub type League {
   by_key: Map<Text, Child> = Map(),
   head_counts: List<Size> = [0],
 }
+  // A name leads to the child who has it, and to no other.
+  claim every key, child in @by_key {
+    0 <= child < @children.size and names.key(@children[child]) == key
+  }
+  claim every child, name in @children { @by_key.get(names.key(name)) == child }
+
+// Whether the league has just these matches, with each score and each child on the side as typed.
+pub spec fn records(league: League, reported: [Report]) -> Bool {
+  league.matches.size == reported.size
+    and every at, report in reported { is_match(league.children, league.matches[at], report) }
+}
+
+spec fn is_match(children: [Text], game: Match, report: Report) -> Bool {
+  game.home.goals == report.home_goals
+    and are_named(children, game.home.players, report.home)
+    and game.away.goals == report.away_goals
+    and are_named(children, game.away.players, report.away)
+}
+
+spec fn are_named(children: [Text], players: [Child], typed: [Text]) -> Bool {
+  players.size == typed.size and every at, child in players {
+    0 <= child < children.size and names.key(children[child]) == names.key(typed[at])
+  }
+}
 
 pub fn League.new(reported: [Report]) -> League {
+  claim records(result, reported)
+
   var league = League {}
-  for report in reported {
-    home = Team { players: report.home.map(name => league.enroll(name)), goals: report.home_goals }
-    away = Team { players: report.away.map(name => league.enroll(name)), goals: report.away_goals }
+  for at, report in reported {
+    invariant records(league, reported[..at])
+
+    home = Team { players: league.enroll_all(report.home), goals: report.home_goals }
+    away = Team { players: league.enroll_all(report.away), goals: report.away_goals }
     league.matches.push(Match { home, away })
     league.head_counts.push(league.children.size)
   }
@@ -51,7 +79,25 @@ pub fn League.new(reported: [Report]) -> League {
   league
 }
 
+fn League.enroll_all(edit self, typed: [Text]) -> List<Child> {
+  claim are_named(@children, result, typed)
+  claim (old @children).is_prefix_of(@children) and @matches == old @matches
+
+  var players = List<Child>()
+  for at, name in typed {
+    invariant are_named(@children, players, typed[..at])
+    invariant (old @children).is_prefix_of(@children) and @matches == old @matches
+
+    players.push(@enroll(name))
+  }
+
+  players
+}
+
 fn League.enroll(edit self, name: Str) -> Child {
+  claim 0 <= result < @children.size and names.key(@children[result]) == names.key(name)
+  claim (old @children).is_prefix_of(@children) and @matches == old @matches
+
   if @find(name) is some(child) { return child }
   @by_key[names.key(name)] = @children.size
   @children.push(name)
