@@ -2,7 +2,7 @@
 // its winners' ratings, and flattered ratings hide the upset.
 import random
 import ./friend { Friend, Outcome }
-import ./league { League }
+import ./league { Child, League }
 import ./ratings { Tenths }
 
 pub type Analysis {
@@ -12,6 +12,18 @@ pub type Analysis {
   pub readonly outcomes: List<Outcome>,
   pub readonly friend: Friend,
 }
+  claim friend.accounts_for(@friend, @outcomes)
+
+// Whether each outcome is that match's score, set against the published ratings of its two sides.
+pub spec fn is_about(found: Analysis, played: League) -> Bool {
+  found.outcomes.size == played.matches.size and every at, game in played.matches {
+    found.outcomes[at].real == 10 * (Int(game.home.goals) - Int(game.away.goals))
+      and found.outcomes[at].predicted
+        == worth(game.home.players, found.ratings) - worth(game.away.players, found.ratings)
+  }
+}
+
+spec fn worth(team: [Child], rated: [Tenths]) -> Int { team.sum(child => rated.get(child) else 0) }
 
 // The squared error that an appearance has to remove to be believed. Without this, the search
 // would bend the ratings to turn ordinary luck into upsets.
@@ -25,6 +37,8 @@ const rounds_per_guess = 30
 // makes many guesses at which matches to doubt, and keeps the best explanation. The guesses come
 // from a fixed seed, so the same matches always get the same answer.
 pub fn analyze(played: League) -> Analysis {
+  claim is_about(result, played)
+
   var rng = random.new(0)
   var best = settle(played, List.filled(played.matches.size, false))
   for _ in 0..guesses {
@@ -37,6 +51,8 @@ pub fn analyze(played: League) -> Analysis {
 
 // Rates the children on these margins, and then finds the friend that suits those ratings.
 fn explain(played: League, take earned: List<Tenths?>) -> Analysis {
+  claim is_about(result, played)
+
   rated = ratings.fit(played.children.size, played.matches, earned)
   outcomes = played.matches.map(game => Outcome {
     predicted: ratings.predicted_margin(game, rated),
@@ -49,6 +65,8 @@ fn explain(played: League, take earned: List<Tenths?>) -> Analysis {
 // Rates the children without the doubted matches. Then it rates them on every match, less the
 // friend's goals, until nothing changes or the guess has had its rounds.
 fn settle(played: League, doubts: [Bool]) -> Analysis {
+  claim is_about(result, played)
+
   trusted = List.filled_by(doubts.size, at => if doubts[at] {
     none
   } else {
@@ -69,6 +87,8 @@ fn settle(played: League, doubts: [Bool]) -> Analysis {
 // repeats. Waiting for nothing to change could take forever: ratings are rounded to tenths, and
 // that can leave two strengths that each lead to the other.
 fn finish(played: League, take best: Analysis) -> Analysis {
+  claim is_about(result, played)
+
   var current = best, seen = Set<Friend>()
   while seen.add(current.friend) { current = explain(played, current.margins_less_friend()) }
   current

@@ -33,39 +33,55 @@ pub fn Friend.appearances(self) -> Int { @sides.count(side => side is not none) 
 
 // What the friend adds to the home side's margin in a match.
 pub fn Friend.effect(self, at: Int) -> Tenths {
+  claim result == help(@strength, @sides[at])
+
   if @sides[at] is some(side) { side.sign * @strength } else { 0 }
 }
 
-pub fn find(outcomes: [Outcome]) -> Friend {
-  claim result.sides.size == outcomes.size
+// The rules for the friend, given these outcomes.
+pub spec fn accounts_for(found: Friend, outcomes: [Outcome]) -> Bool {
+  found.sides.size == outcomes.size
+    and brings_closer(found, outcomes)
+    and helps_only_underdogs(found, outcomes)
+    and leaves_least_error(found, outcomes)
+}
 
-  // The friend appears only where that brings the prediction closer to the real score.
-  claim every at, outcome in outcomes {
-    if result.sides[at] is not none {
-      (outcome.predicted + result.effect(at) - outcome.real).abs()
+// The friend appears only where that brings the prediction closer to the real score.
+spec fn brings_closer(found: Friend, outcomes: [Outcome]) -> Bool {
+  every at, outcome in outcomes {
+    if found.sides.get(at) is some(some(side)) {
+      (outcome.predicted + help(found.strength, side) - outcome.real).abs()
         < (outcome.predicted - outcome.real).abs()
     }
   }
+}
 
-  // No favorite has its win put down to the friend, and the friend is never blamed for a defeat.
-  claim every at, outcome in outcomes {
-    match result.sides[at] {
+// No favorite has its win put down to the friend, and the friend is never blamed for a defeat.
+spec fn helps_only_underdogs(found: Friend, outcomes: [Outcome]) -> Bool {
+  every at, outcome in outcomes {
+    match found.sides.get(at) else none {
       some(:home) => outcome.predicted < 0 and outcome.real >= 0
       some(:away) => outcome.predicted > 0 and outcome.real <= 0
       none => true
     }
   }
+}
 
-  // No other appearances would leave less error, and nor would any other strength.
-  claim every at, outcome in outcomes {
-    error(outcome, result.strength, result.sides[at]) == least_error(outcome, result.strength)
-  }
-
-  claim every rival: Tenths {
-    if rival >= 0 {
-      total_error(outcomes, result.strength) <= total_error(outcomes, rival)
+// No other appearances would leave less error, and nor would any other strength.
+spec fn leaves_least_error(found: Friend, outcomes: [Outcome]) -> Bool {
+  (every at, outcome in outcomes {
+    error(outcome, found.strength, found.sides.get(at) else none)
+      == least_error(outcome, found.strength)
+  })
+    and every rival: Tenths {
+      if rival >= 0 {
+        total_error(outcomes, found.strength) <= total_error(outcomes, rival)
+      }
     }
-  }
+}
+
+pub fn find(outcomes: [Outcome]) -> Friend {
+  claim accounts_for(result, outcomes)
 
   surprises = outcomes.map(outcome => outcome.surprise())
   spec by_match = surprises
@@ -130,9 +146,12 @@ spec fn underdogs(outcome: Outcome) -> Side? {
   none
 }
 
+spec fn help(strength: Int, side: Side?) -> Int {
+  if side == :home { strength } else if side == :away { -strength } else { 0 }
+}
+
 spec fn error(outcome: Outcome, strength: Int, side: Side?) -> Int {
-  help = if side == :home { strength } else if side == :away { -strength } else { 0 }
-  gap = outcome.real - (outcome.predicted + help)
+  gap = outcome.real - (outcome.predicted + help(strength, side))
   gap * gap
 }
 

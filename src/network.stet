@@ -5,9 +5,17 @@ import ./names
 import ./ratings { Tenths }
 import ./reports { Report }
 
-pub data Network { league: League, analysis: Analysis, friend_name: Text }
+pub type Network {
+  pub readonly league: League,
+  pub readonly analysis: Analysis,
+  pub readonly friend_name: Text,
+}
+  // Whatever is drawn from a network, its friend was found from its own scores and ratings.
+  claim analysis.is_about(@analysis, @league)
 
 pub fn Network.new(reported: [Report], friend_name: Str) -> Network {
+  claim league.records(result.league, reported)
+
   played = League(reported)
   Network { analysis: analysis.analyze(played), league: played, friend_name }
 }
