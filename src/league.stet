@@ -43,6 +43,13 @@ pub type League {
     0 <= child < @children.size and names.key(@children[child]) == key
   }
   claim every child, name in @children { @by_key.get(names.key(name)) == child }
+  // Everyone who played is one of the children.
+  claim every game in @matches { are_enrolled(game, @children.size) }
+
+spec fn are_enrolled(game: Match, child_count: Int) -> Bool {
+  (every child in game.home.players { 0 <= child < child_count })
+    and every child in game.away.players { 0 <= child < child_count }
+}
 
 // Whether the league has just these matches, with each score and each child on the side as typed.
 pub spec fn records(league: League, reported: [Report]) -> Bool {
@@ -109,7 +116,11 @@ pub fn League.find(self, name: Str) -> Child? { @by_key.get(names.key(name)) }
 // How many children had played by the end of this many matches.
 pub fn League.children_after(self, match_count: Int) -> Size { @head_counts[match_count] }
 
-pub fn League.everyone(self) -> List<Child> { List.filled_by(@children.size, child => child) }
+pub fn League.everyone(self) -> List<Child> {
+  claim result.size == @children.size and every at, child in result { child == at }
+
+  List.filled_by(@children.size, child => child)
+}
 
 pub data Record { won: Int = 0, drawn: Int = 0, lost: Int = 0 }
 

@@ -29,8 +29,27 @@ const stations: List<Text> = [
 // Once the names run out, they are used again.
 pub fn station(at: Int) -> Text { "Match {at + 1}, {stations[at % stations.size]}" }
 
+// A child's side is the one that was reported, and the friend's is the one that was found.
+pub spec fn side_played(known: Network, at: Int, player: Player) -> Side? {
+  :child(child) = player else return known.analysis.friend.sides.get(at) else none
+  game = known.league.matches.get(at) else return none
+  if game.home.players.has(child) { return :home }
+  if game.away.players.has(child) { :away } else { none }
+}
+
+pub spec fn is_placed(sides: Sides, player: Player, side: Side?) -> Bool {
+  sides.home.has(player) == (side == :home) and sides.away.has(player) == (side == :away)
+}
+
 // Every line through every match. The lines end in the order of the rankings.
 pub fn whole_season(known: Network) -> Plan {
+  claim result.stops.size == known.league.matches.size
+  claim every at, drawn in result.stops {
+    every player: Player {
+      is_placed(drawn.sides, player, side_played(known, at, player))
+    }
+  }
+
   Plan {
     lines: lines(known, known.players()),
     stops: List.filled_by(known.league.matches.size, at => stop(known, at, known.players())),
@@ -45,6 +64,8 @@ pub fn endings(known: Network, shown: [Player]) -> List<(Player, Text)> {
 }
 
 pub fn lines(known: Network, shown: [Player]) -> List<Line> {
+  claim result.size == shown.size and every at, line in result { line.player == shown[at] }
+
   letters = badges(known.league.children)
   shown.map(player => {
     badge = if player is :child(child) { letters[child] } else { '?' }
@@ -79,6 +100,14 @@ fn can_be_badge(c: Char) -> Bool {
 
 // A match's interchange, with just the `shown` lines in it.
 pub fn stop(known: Network, at: Int, shown: [Player]) -> Stop {
+  claim every player: Player {
+    is_placed(
+      result.sides,
+      player,
+      if shown.has(player) { side_played(known, at, player) } else { none },
+    )
+  }
+
   sides = Sides {
     home: shown.filter(player => known.side_in(at, player) == :home),
     away: shown.filter(player => known.side_in(at, player) == :away),

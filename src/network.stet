@@ -20,11 +20,26 @@ pub fn Network.new(reported: [Report], friend_name: Str) -> Network {
   Network { analysis: analysis.analyze(played), league: played, friend_name }
 }
 
+pub spec fn has_played(known: Network, player: Player) -> Bool {
+  match player {
+    :child(child) => 0 <= child < known.league.children.size
+    :friend => any side in known.analysis.friend.sides { side is not none }
+  }
+}
+
 pub fn Network.has_friend(self) -> Bool { @analysis.friend.appearances() > 0 }
 
 // The children, and then the friend if there has been any sign of one.
 pub fn Network.players(self) -> List<Player> {
+  claim every player: Player { result.has(player) == has_played(self, player) }
+
   var players = @league.everyone().map(child => Player.child(child))
+  prove every child in 0..@league.children.size { players[child] == :child(child) }
+  prove every child: Int {
+    players.has(:child(child)) == (0 <= child < @league.children.size)
+  }
+
+  prove @has_friend() == has_played(self, :friend)
   if @has_friend() { players.push(:friend) }
   players
 }

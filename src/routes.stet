@@ -25,6 +25,26 @@ fn meetings(known: Network, first: Player, second: Player) -> Meetings {
   met
 }
 
+// The dotted line comes along if it had a part in any of these matches.
+fn plan(known: Network, first: Player, second: Player, matches: [Int]) -> Plan {
+  claim result.stops.size == matches.size
+  claim every place, at in matches {
+    every player: Player {
+      if player == first or player == second or player == :friend {
+        maps.is_placed(result.stops[place].sides, player, maps.side_played(known, at, player))
+      }
+    }
+  }
+
+  var shown: List<Player> = [first, second]
+  if matches.any(at => known.side_in(at, :friend) is not none) { shown.push_unique(:friend) }
+  Plan {
+    lines: maps.lines(known, shown),
+    stops: matches.map(at => maps.stop(known, at, shown)),
+    endings: maps.endings(known, shown),
+  }
+}
+
 pub fn draw(known: Network, first: Player, second: Player, screen: Display) -> List<Text> {
   require first != second
 
@@ -34,17 +54,8 @@ pub fn draw(known: Network, first: Player, second: Player, screen: Display) -> L
     return ["No direct route. {name} and {other_name} have never played in the same match."]
   }
 
-  // The dotted line comes along if it had a part in any of these matches.
-  var shown: List<Player> = [first, second]
-  if met.matches.any(at => known.side_in(at, :friend) is not none) { shown.push_unique(:friend) }
-  plan = Plan {
-    lines: maps.lines(known, shown),
-    stops: met.matches.map(at => maps.stop(known, at, shown)),
-    endings: maps.endings(known, shown),
-  }
-
   var reply: List<Text> = [screen.paint(:bold, "The route of {name} and {other_name}")]
-  reply.append(diagram.draw(plan, screen))
+  reply.append(diagram.draw(plan(known, first, second, met.matches), screen))
   reply + [
     "",
     describe_rivalry(met.as_rivals, name, other_name),

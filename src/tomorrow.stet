@@ -72,6 +72,21 @@ fn Tomorrow.draw_latest(self, known: Network, screen: Display) -> List<Text> {
 
 // The map from this match on, with an interchange for tomorrow at the end.
 pub fn Tomorrow.plan(self, known: Network, first_match: Int) -> Plan {
+  spec last = known.league.matches.size - first_match
+  claim result.stops.size == last + 1
+  claim every at in 0..last {
+    every player: Player {
+      maps.is_placed(
+        result.stops[at].sides,
+        player,
+        maps.side_played(known, first_match + at, player),
+      )
+    }
+  }
+
+  claim result.stops[last].sides.home == @draft.yours
+    and result.stops[last].sides.away == @draft.theirs
+
   players = known.players()
   count = known.league.matches.size - first_match
   var stops = List.filled_by(count, at => maps.stop(known, first_match + at, players))
