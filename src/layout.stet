@@ -5,7 +5,15 @@
 import ./grid { Grid, Move }
 import ./league { Player }
 
-pub data Sides { home: List<Player>, away: List<Player> }
+pub type Sides { pub readonly home: List<Player>, pub readonly away: List<Player> }
+  // Nobody is drawn on both sides of a match.
+  claim every line in @home { not @away.has(line) }
+
+pub fn Sides.new(take home: List<Player>, take away: List<Player>) -> Sides {
+  proved require every line in home { not away.has(line) }
+
+  Sides { home, away }
+}
 
 pub fn Sides.has(self, line: Player) -> Bool { @home.has(line) or @away.has(line) }
 
@@ -19,8 +27,27 @@ pub fn width_for(line_count: Size, largest_side: Size) -> Size {
   2 * max(largest_side + 1, line_count.ceil_div(2) + 2) + 1
 }
 
+// Each side's lines are all in its own columns beside the center. Other lines keep clear of those,
+// of the center and of the frame.
+pub spec fn is_bunched(lanes: [Player?], sides: Sides) -> Bool {
+  (every line in sides.home { lanes.has(line) })
+    and (every line in sides.away { lanes.has(line) })
+    and every column, lane in lanes {
+      if lane is some(line) { belongs_at(line, column - lanes.size / 2, sides) }
+    }
+}
+
+spec fn belongs_at(line: Player, offset: Int, sides: Sides) -> Bool {
+  if sides.home.has(line) { return -sides.home.size <= offset < 0 }
+  if sides.away.has(line) { return 0 < offset <= sides.away.size }
+  offset < -max(sides.home.size, 1) - 1 or offset > max(sides.away.size, 1) + 1
+}
+
 // Returns the line that each column should hold at the interchange, given what it holds now.
 pub fn arrange(lanes: [Player?], lines: [Player], sides: Sides) -> List<Player?> {
+  claim is_bunched(result, sides)
+  claim every line in lines { result.has(line) }
+
   center = lanes.size / 2
   (first, last) = sides.span(lanes.size)
   columns = List.filled_by(lanes.size, column => column)
@@ -35,8 +62,18 @@ pub fn arrange(lanes: [Player?], lines: [Player], sides: Sides) -> List<Player?>
 
 // A line that is already in one of the columns stays there, and the rest take the nearest.
 fn seat(edit wanted: [Player?], lanes: [Player?], group: [Player], columns: [Int]) {
+  proved require every at in 1..columns.size { columns[at - 1] < columns[at] }
+  proved require every column in columns { wanted.get(column) is some(none) }
+  claim every line in group { wanted.has(line) }
+  claim only_seats(old wanted, wanted, group, columns)
+
   var free = List<Int>()
-  for column in columns {
+  for at, column in columns {
+    invariant only_seats(old wanted, wanted, group, columns)
+    invariant every later in at..columns.size { wanted[columns[later]] is none }
+    invariant every empty in free { columns[..at].has(empty) and wanted[empty] is none }
+    invariant every empty in free { free.count_of(empty) == 1 }
+
     if lanes[column] is some(line) and group.has(line) {
       wanted[column] = line
     } else {
@@ -44,7 +81,12 @@ fn seat(edit wanted: [Player?], lanes: [Player?], group: [Player], columns: [Int
     }
   }
 
-  for line in group {
+  for at, line in group {
+    invariant only_seats(old wanted, wanted, group, columns)
+    invariant every empty in free { columns.has(empty) and wanted[empty] is none }
+    invariant every empty in free { free.count_of(empty) == 1 }
+    invariant every seated in group[..at] { wanted.has(seated) }
+
     if wanted.has(line) { continue }
     from = lanes.find(line) else (lanes.size / 2)
     nearest = free.find_min_by(column => (column - from).abs()) else panic("the map is wide enough")
@@ -52,9 +94,17 @@ fn seat(edit wanted: [Player?], lanes: [Player?], group: [Player], columns: [Int
   }
 }
 
+spec fn only_seats(before: [Player?], after: [Player?], group: [Player], columns: [Int]) -> Bool {
+  after.size == before.size and every column, lane in after {
+    lane == before[column] or (columns.has(column) and lane is some(line) and group.has(line))
+  }
+}
+
 // Adds rows until every line is in the column that it wants. Short moves go first, since several
 // of those fit in a row.
 pub fn reroute(edit track: Grid, wanted: [Player?]) {
+  claim track.lanes() == wanted
+
   while track.lanes() != wanted {
     track.add_row()
     lanes = track.lanes()

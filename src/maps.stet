@@ -108,10 +108,10 @@ pub fn stop(known: Network, at: Int, shown: [Player]) -> Stop {
     )
   }
 
-  sides = Sides {
+  sides = Sides(
     home: shown.filter(player => known.side_in(at, player) == :home),
     away: shown.filter(player => known.side_in(at, player) == :away),
-  }
+  )
 
   var caption: List<Label> = [Label { text: station(at), ink: :bold }]
   for side in Side.all {

@@ -91,7 +91,7 @@ pub fn Tomorrow.plan(self, known: Network, first_match: Int) -> Plan {
   count = known.league.matches.size - first_match
   var stops = List.filled_by(count, at => maps.stop(known, first_match + at, players))
   stops.push(Stop {
-    sides: Sides { home: @draft.yours, away: @draft.theirs },
+    sides: Sides(home: @draft.yours, away: @draft.theirs),
     caption: @caption(known),
   })
 
