@@ -25,7 +25,7 @@ table Tier | left: Char | fill: Char | right: Char {
   floor    | '╚'        | '═'        | '╝'
 }
 
-data Frame { tier: Tier, first: Int, last: Int }
+data Frame { tier: Tier, sides: Sides }
 
 data Glyph { char: Char, ink: Ink = :plain }
 
@@ -40,9 +40,27 @@ type Sheet {
   margin_end: Int = 0,
   footnotes: List<Text> = [],
 }
+  // The lines that come into a frame are its two sides, and the rest pass outside it.
+  claim every row, frame in @frames {
+    0 <= row < @track.rows.size and layout.is_bunched(grid.arrivals(@track.rows[row]), frame.sides)
+  }
+
+// Whether there is one interchange for each stop, in order, and no other.
+spec fn calls_at(frames: [Frame], stops: [Stop]) -> Bool {
+  frames.size == 3 * stops.size and every at, frame in frames {
+    Int(frame.tier) == at % 3 and frame.sides == stops[at / 3].sides
+  }
+}
 
 pub fn draw(plan: Plan, screen: Display) -> List<Text> {
   require plan.stops.size > 0
+
+  lay_out(plan, screen).text()
+}
+
+fn lay_out(plan: Plan, screen: Display) -> Sheet {
+  require plan.stops.size > 0
+  claim calls_at(result.frames.values(), plan.stops)
 
   players = plan.lines.map(line => line.player)
   side_sizes = plan.stops.map(stop => max(stop.sides.home.size, stop.sides.away.size))
@@ -56,7 +74,9 @@ pub fn draw(plan: Plan, screen: Display) -> List<Text> {
     sheet.add_terminus(Move { line: line.player, from: width, to: column }, line.name)
   }
 
-  for stop in plan.stops {
+  for at, stop in plan.stops {
+    invariant calls_at(sheet.frames.values(), plan.stops[..at])
+
     layout.reroute(edit sheet.track, layout.arrange(sheet.track.lanes(), players, stop.sides))
     sheet.add_interchange(stop)
   }
@@ -67,16 +87,25 @@ pub fn draw(plan: Plan, screen: Display) -> List<Text> {
   }
 
   sheet.pass_captions()
-  sheet.text()
+  sheet
 }
 
 // Runs the lines straight on, as far as the captions have reached.
 fn Sheet.pass_captions(edit self) {
-  while @track.rows.size < @margin_end { @track.add_row() }
+  claim @track.lanes() == (old @track).lanes() and grid.extends(@track, old @track)
+
+  while @track.rows.size < @margin_end {
+    invariant @track.lanes() == (old @track).lanes() and grid.extends(@track, old @track)
+
+    @track.add_row()
+  }
 }
 
 // Starts a row with this caption beside it. A long caption carries on beside the later rows.
 fn Sheet.start_row(edit self, caption: [Label]) {
+  claim @track.rows.size > old @track.rows.size and @track.lanes() == (old @track).lanes()
+  claim grid.arrivals(@track.rows[@track.rows.size - 1]) == @track.lanes()
+
   @pass_captions()
   @margin_end = @track.rows.size
   @track.add_row()
@@ -108,11 +137,14 @@ fn Sheet.add_terminus(edit self, move: Move, text: Str) {
 }
 
 fn Sheet.add_interchange(edit self, stop: Stop) {
-  (first, last) = stop.sides.span(@width)
+  proved require layout.is_bunched(@track.lanes(), stop.sides)
+  claim @frames.values()
+    == (old @frames).values() + Tier.all.map(tier => Frame { tier, sides: stop.sides })
+
   @start_row(stop.caption)
   for tier in Tier.all {
     if tier != :roof { @track.add_row() }
-    @frames[@track.rows.size - 1] = Frame { tier, first, last }
+    @frames[@track.rows.size - 1] = Frame { tier, sides: stop.sides }
   }
 
   // A clear row follows both the frame and its caption.
@@ -144,15 +176,14 @@ fn Sheet.row_text(self, row: Int) -> Text {
 }
 
 fn Sheet.overlay(self, edit glyphs: [Glyph], frame: Frame, cells: [Cell]) {
-  for at in 2 * frame.first + 1..=2 * frame.last + 1 {
-    glyphs[at] = Glyph { char: frame.tier.fill }
-  }
+  (first, last) = frame.sides.span(@width)
+  for at in 2 * first + 1..=2 * last + 1 { glyphs[at] = Glyph { char: frame.tier.fill } }
 
-  glyphs[2 * frame.first] = Glyph { char: frame.tier.left }
-  glyphs[2 * frame.last + 2] = Glyph { char: frame.tier.right }
+  glyphs[2 * first] = Glyph { char: frame.tier.left }
+  glyphs[2 * last + 2] = Glyph { char: frame.tier.right }
   if frame.tier == :platform { glyphs[glyphs.size / 2] = Glyph { char: 'v' } }
 
-  for column in frame.first..=frame.last {
+  for column in first..=last {
     line = cells[column].top() else continue
     glyphs[2 * column + 1] = match frame.tier {
       :roof => Glyph { char: '╧' }

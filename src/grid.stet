@@ -100,10 +100,26 @@ pub fn Grid.new(width: Size) -> Grid {
 // The line that leaves the last row by each column.
 pub fn Grid.lanes(self) -> List<Player?> { @rows[@rows.size - 1].cells.map(cell => cell.bottom()) }
 
-pub fn Grid.add_row(edit self) { @rows.push(@rows[@rows.size - 1].continued()) }
+// The line that comes into a row by each column.
+pub spec fn arrivals(row: Row) -> [Player?] { row.cells.map(cell => cell.top()) }
+
+// Whether all the lines still come into the earlier rows where they did.
+pub spec fn extends(later: Grid, earlier: Grid) -> Bool {
+  later.rows.size >= earlier.rows.size
+    and every at, row in earlier.rows { arrivals(later.rows[at]) == arrivals(row) }
+}
+
+pub fn Grid.add_row(edit self) {
+  claim extends(self, old self) and @rows.size == old @rows.size + 1
+  claim arrivals(@rows[@rows.size - 1]) == (old self).lanes() and @lanes() == (old self).lanes()
+
+  @rows.push(@rows[@rows.size - 1].continued())
+}
 
 // Lays the move in the last row, or returns false if something is in its way.
 pub fn Grid.try_move(edit self, move: Move) -> Bool {
+  claim extends(self, old self)
+
   last = @rows.size - 1
   if not @rows[last].allows(move) { return false }
   @rows[last] = @rows[last].with_move(move)

@@ -103,13 +103,20 @@ spec fn only_seats(before: [Player?], after: [Player?], group: [Player], columns
 // Adds rows until every line is in the column that it wants. Short moves go first, since several
 // of those fit in a row.
 pub fn reroute(edit track: Grid, wanted: [Player?]) {
-  claim track.lanes() == wanted
+  claim track.lanes() == wanted and grid.extends(track, old track)
 
   while track.lanes() != wanted {
+    invariant grid.extends(track, old track)
+
     track.add_row()
     lanes = track.lanes()
     moves = moves_between(lanes, wanted).sorted_by(move => (move.to - move.from).abs())
-    for move in moves { _ = track.try_move(move) }
+    for move in moves {
+      invariant grid.extends(track, old track)
+
+      _ = track.try_move(move)
+    }
+
     if track.lanes() == lanes { step_aside(edit track, moves[0]) }
   }
 }
