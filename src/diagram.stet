@@ -201,9 +201,15 @@ fn stroke(lane: Player?, solid: Char, dotted: Char) -> Glyph {
   Glyph { char: if line == :friend { dotted } else { solid }, ink: :line(line) }
 }
 
-fn horizontal(lane: Player?) -> Glyph { stroke(lane, '─', '┄') }
+fn horizontal(lane: Player?) -> Glyph {
+  claim shows(result.char, Cell.straight(none, lane))
+
+  stroke(lane, '─', '┄')
+}
 
 fn middle(cell: Cell) -> Glyph {
+  claim shows(result.char, cell)
+
   match cell {
     :straight(none, across) => horizontal(across)
     :straight(down, none) => stroke(down, '│', '┆')
@@ -212,5 +218,28 @@ fn middle(cell: Cell) -> Glyph {
     :turn_aside(line, :east) => Glyph { char: '╰', ink: :line(line) }
     :turn_down(line, :west) => Glyph { char: '╮', ink: :line(line) }
     :turn_down(line, :east) => Glyph { char: '╭', ink: :line(line) }
+  }
+}
+
+// A character's strokes reach just the edges that have a line, and a straight one is dotted only if
+// it is the friend's. This also checks the edges that the grid's claims are about.
+spec fn shows(char: Char, cell: Cell) -> Bool {
+  (char is '│' | '┆' | '┼' | '╯' | '╰') == (cell.top() is not none)
+    and (char is '│' | '┆' | '┼' | '╮' | '╭') == (cell.bottom() is not none)
+    and (char is '─' | '┄' | '┼' | '╯' | '╮') == (cell.side(:west) is not none)
+    and (char is '─' | '┄' | '┼' | '╰' | '╭') == (cell.side(:east) is not none)
+    and (if char is '│' | '┆' { (char == '┆') == (cell.top() == :friend) })
+    and (if char is '─' | '┄' { (char == '┄') == (cell.side(:west) == :friend) })
+    and joins_same_lines(char, cell)
+}
+
+// Whoever follows the strokes, going straight on at a crossing, stays on the same line.
+spec fn joins_same_lines(char: Char, cell: Cell) -> Bool {
+  match char {
+    '╯' => cell.top() == cell.side(:west)
+    '╰' => cell.top() == cell.side(:east)
+    '╮' => cell.bottom() == cell.side(:west)
+    '╭' => cell.bottom() == cell.side(:east)
+    else => cell.top() == cell.bottom() and cell.side(:west) == cell.side(:east)
   }
 }
