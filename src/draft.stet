@@ -19,7 +19,7 @@ fn times(player: Player, players: [Player]) -> Int { players.count(other => othe
 
 pub fn Draft.new(everyone: [Player]) -> Draft {
   require every player in everyone { times(player, everyone) == 1 }
-  claim result.waiting == everyone
+  claim result.waiting == everyone and result.yours.is_empty() and result.theirs.is_empty()
 
   Draft { everyone, waiting: everyone }
 }

@@ -26,6 +26,8 @@ pub type Session {
   undo_steps: List<Undo> = [],
   pub readonly is_over: Bool = false,
 }
+  // The captain answers each pick at once, so the session never waits on the captain's turn.
+  claim if @picking is some(game) { game.draft.turn() != :away }
 
 type Undo = drop_last_report | restore_reports(List<Report>) | restore_name(Text)
 
@@ -72,6 +74,12 @@ fn Session.obey(edit self, typed: [u8]) -> List<Text> {
   // A line that is refused changes nothing.
   claim if fails { identical(self, old self) }
 
+  // No slip ends the session.
+  claim if @is_over != old @is_over { says_goodbye(typed) }
+
+  // The matches decide who can be picked, so they don't change under a draft.
+  claim if old @picking is not none { @reports == old @reports }
+
   text = typed.utf8() else fail Refusal { message: "That line is not UTF-8 text." }
   line = unicode.words(text).join(" ")
   if line.char_list().any(c => c.is_unsafe_to_print()) {
@@ -103,6 +111,12 @@ fn Session.obey(edit self, typed: [u8]) -> List<Text> {
     _ if @picking is not none => @pick(line)
     else => fail Refusal { message: "No such service. Type \"help\" for the commands." }
   }
+}
+
+spec fn says_goodbye(typed: [u8]) -> Bool {
+  text = typed.utf8() else return false
+  (word, rest) = unicode.words(text).join(" ").cut(' ')
+  rest is none and (word.lower_ascii() == "quit" or word.lower_ascii() == "exit")
 }
 
 fn Session.quit(edit self) -> List<Text> {

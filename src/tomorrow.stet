@@ -15,6 +15,13 @@ import ./rankings
 pub type Tomorrow { pub readonly draft: Draft, captain: Captain, match_seed: Int }
 
 pub fn Tomorrow.new(known: Network, seed: Int) -> Tomorrow {
+  // Nobody is left out of the draft.
+  claim every player: Player {
+    result.draft.waiting.has(player) == network.has_played(known, player)
+  }
+
+  claim result.draft.yours.is_empty() and result.draft.theirs.is_empty()
+
   var rng = random.new(seed)
   rival = Captain(edit rng)
   Tomorrow { draft: Draft(known.ranked()), captain: rival, match_seed: rng.below(Int.max_value()) }
@@ -35,6 +42,11 @@ pub fn Tomorrow.briefing(self, known: Network, screen: Display) -> List<Text> {
 // Makes your pick and the captain's answer. If that leaves nobody, the match is played.
 pub fn Tomorrow.pick(edit self, known: Network, yours: Player, screen: Display) -> List<Text> {
   require @draft.turn() == :home
+  proved require @draft.turn() == :home
+
+  // You get the player that you asked for, and the captain never misses a turn.
+  claim @draft.yours == old @draft.yours + [yours]
+  claim (old @draft.theirs).is_prefix_of(@draft.theirs) and @draft.turn() != :away
 
   // allow(slow-guard): checking a pick costs far less than drawing it.
   @draft.pick(yours)
