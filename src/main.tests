@@ -1,5 +1,6 @@
 // These tests run the real main on a simulated machine.
 import server/scenarios { becomes_true, run_command, start_command }
+import ./tracer { trace_all }
 
 fn with_tool(scene: fn()) { scenarios.run(main, autostart: false, scene) }
 
@@ -33,5 +34,18 @@ test "color is for terminals, unless an option or NO_COLOR says otherwise" with 
   with_tool(() => {
     run = run_command(arguments, input: "Ada 1-0 Ben\nrankings\nquit\n", has_terminal: has_terminal)
     expect run.stdout.contains("\u{1b}[") == has_color
+  })
+}
+
+test "the map fits the terminal that it starts in, so no row is wrapped" with scenarios {
+  columns = each(40, 60)
+  with_tool(() => {
+    process = start_command("--color off", has_terminal: true)
+    process.resize(columns, 24)
+    process.type_text("season 7\rquit\r")
+    expect process.wait_for_exit(1s) == 0
+    printed = process.stdout().lines().map(line => "{line}")
+    expect trace_all(printed).size == 10
+    expect printed.all(line => not line.starts_with(" ") or line.char_count() <= columns)
   })
 }

@@ -126,3 +126,42 @@ test "any conversation gets answers, and keeps the friend apart from the childre
 
   _ = session.respond(noise)
 }
+
+const commands = "season map name rankings route news draft pick cancel matches remove clear undo"
+
+test "a command with a letter missing or doubled gets one line, and changes nothing" {
+  before = session_after(["Ada 5-0 Ben Cy Dev", each("map", "draft")])
+  for command in "{commands} quit exit".words() {
+    for at in 0..command.size {
+      for slip in [command[..at] + command[at + 1..], command[..at + 1] + command[at..]] {
+        if slip == "ranking" { continue }  // That is another name for the same command.
+        var session = copy before
+        expect session.respond(slip).size == 1 and session == before
+      }
+    }
+  }
+}
+
+// Random bytes seldom get past the parser, so these are words that do, and that are awkward to
+// draw.
+const odd_names = "Ada ada Zoë zoe\u{308} 小明 שרה ß İ ǆ A╔ a(B) a😀 x\u{200d} Somebody"
+const odd_words = "and , v - 0 1 -1 9223372036854775807 -9223372036854775808 all _ ?"
+const odd_scores = "0-9 7:7 4294967295-0"
+
+test "no jumble of awkward words crashes or ends the session, in any window" {
+  seed = each(0..100)
+  var rng = random.new(seed)
+  var session = Session(Display { has_color: seed % 2 == 0, columns: 1 + seed }, seed)
+  for _ in 0..40 {
+    parts: List<Text> = match rng.below(5) {
+      0 => [odd_names, odd_names, odd_scores, odd_names]
+      1 => [commands]
+      2 => [odd_names]
+      3 => [commands, "{odd_names} {odd_words}"]
+      else => [commands, odd_names, odd_names]
+    }
+
+    words = parts.map(part => "{rng.choice(part.words().list()) else panic("there are words")}")
+    expect not session.respond(words.join(" ")).is_empty() and not session.is_over
+  }
+}
