@@ -23,3 +23,10 @@ test "nobody overtakes on the friend's goals" {
 
 expect overtakings([0, 1, 2], [30, 20, 10], [10, 20, 30])
   == [Overtaking { climber: 2, passed: [1, 0] }, Overtaking { climber: 1, passed: [0] }]
+
+test "a tenth of a goal is enough to overtake, even from level, but drawing level isn't" {
+  expect overtakings([0, 1], [each(9, 10), 10], [11, 10])
+    == [Overtaking { climber: 0, passed: [1] }]
+  expect overtakings([0, 1], [9, 10], [10, 10]) == []
+  expect overtakings([0, 1], [11, 10], [30, 10]) == []
+}

@@ -165,3 +165,15 @@ test "no jumble of awkward words crashes or ends the session, in any window" {
     expect not session.respond(words.join(" ")).is_empty() and not session.is_over
   }
 }
+
+test "the captain's opinion of the friend changes from one draft to the next" {
+  var session = session_after(["Ada 0-1 Ben Cy", "Ada 3-0 Ben Cy", "Ada 1-2 Ben Cy"])
+  var taken = 0
+  for _ in 0..20 {
+    _ = session.say("draft")
+    if session.say("Ada").contains("The captain picks Somebody.") { taken += 1 }
+    _ = session.say("cancel")
+  }
+
+  expect 0 < taken < 20
+}

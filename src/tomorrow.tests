@@ -74,3 +74,23 @@ test "without an upset, there are only children to pick" {
   reply = play_out(network_of(["Ada 0-1 Ben Cy"]), 1)
   expect reply.starts_with("You pick Cy.") and not reply.contains("Nobody")
 }
+
+test "a friend whom the captain picks plays for the captain" {
+  known = network_of(["Ada 0-1 Ben Cy", "Ada 3-0 Ben Cy", "Ada 1-2 Ben Cy"])
+  var visits = 0
+  for seed in 0..100 {
+    var game = Tomorrow(known, seed), reply = ""
+    while game.draft.waiting.last() is some(weakest) {
+      reply = game.pick(known, weakest, Display {}).join("\n")
+    }
+
+    // You have two of the children, and the captain has the third and the friend.
+    expect game.draft.theirs.has(:friend)
+    expect reply.contains("Forecast: you by 1.0.")
+    expect reply.contains("If Nobody comes: the captain by 3.0.")
+    expect reply.contains("Nobody has turned up.") == reply.ends_with("You lose.")
+    if reply.ends_with("You lose.") { visits += 1 }
+  }
+
+  expect visits > 0
+}
