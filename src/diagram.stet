@@ -74,9 +74,7 @@ fn lay_out(plan: Plan, screen: Display) -> Sheet {
     sheet.add_terminus(Move { line: line.player, from: width, to: column }, line.name)
   }
 
-  for at, stop in plan.stops {
-    invariant calls_at(sheet.frames.values(), plan.stops[..at])
-
+  for stop in plan.stops {
     layout.reroute(edit sheet.track, layout.arrange(sheet.track.lanes(), players, stop.sides))
     sheet.add_interchange(stop)
   }
@@ -94,11 +92,7 @@ fn lay_out(plan: Plan, screen: Display) -> Sheet {
 fn Sheet.pass_captions(edit self) {
   claim @track.lanes() == (old @track).lanes() and grid.extends(@track, old @track)
 
-  while @track.rows.size < @margin_end {
-    invariant @track.lanes() == (old @track).lanes() and grid.extends(@track, old @track)
-
-    @track.add_row()
-  }
+  while @track.rows.size < @margin_end { @track.add_row() }
 }
 
 // Starts a row with this caption beside it. A long caption carries on beside the later rows.

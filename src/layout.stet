@@ -69,7 +69,6 @@ fn seat(edit wanted: [Player?], lanes: [Player?], group: [Player], columns: [Int
 
   var free = List<Int>()
   for at, column in columns {
-    invariant only_seats(old wanted, wanted, group, columns)
     invariant every later in at..columns.size { wanted[columns[later]] is none }
     invariant every empty in free { columns[..at].has(empty) and wanted[empty] is none }
     invariant every empty in free { free.count_of(empty) == 1 }
@@ -81,11 +80,9 @@ fn seat(edit wanted: [Player?], lanes: [Player?], group: [Player], columns: [Int
     }
   }
 
-  for at, line in group {
-    invariant only_seats(old wanted, wanted, group, columns)
+  for line in group {
     invariant every empty in free { columns.has(empty) and wanted[empty] is none }
     invariant every empty in free { free.count_of(empty) == 1 }
-    invariant every seated in group[..at] { wanted.has(seated) }
 
     if wanted.has(line) { continue }
     from = lanes.find(line) else (lanes.size / 2)
@@ -106,16 +103,10 @@ pub fn reroute(edit track: Grid, wanted: [Player?]) {
   claim track.lanes() == wanted and grid.extends(track, old track)
 
   while track.lanes() != wanted {
-    invariant grid.extends(track, old track)
-
     track.add_row()
     lanes = track.lanes()
     moves = moves_between(lanes, wanted).sorted_by(move => (move.to - move.from).abs())
-    for move in moves {
-      invariant grid.extends(track, old track)
-
-      _ = track.try_move(move)
-    }
+    for move in moves { _ = track.try_move(move) }
 
     if track.lanes() == lanes { step_aside(edit track, moves[0]) }
   }

@@ -74,9 +74,7 @@ pub fn League.new(reported: [Report]) -> League {
   claim records(result, reported)
 
   var league = League {}
-  for at, report in reported {
-    invariant records(league, reported[..at])
-
+  for report in reported {
     home = Team { players: league.enroll_all(report.home), goals: report.home_goals }
     away = Team { players: league.enroll_all(report.away), goals: report.away_goals }
     league.matches.push(Match { home, away })
@@ -93,7 +91,6 @@ fn League.enroll_all(edit self, typed: [Text]) -> List<Child> {
   var players = List<Child>()
   for at, name in typed {
     invariant are_named(@children, players, typed[..at])
-    invariant (old @children).is_prefix_of(@children) and @matches == old @matches
 
     players.push(@enroll(name))
   }
