@@ -9,8 +9,8 @@
 - **Should plain luck be put down to the friend?** Here it is, since the spec has the friend explain
   the upsets. So nearly any real season gets a dotted line, as README.md's figures show.
 - **Which gives way when the ratings and the friend can't both be exact?** Rounding to tenths can
-  leave no pair in which each is the best for the other. Here rule 5 holds, and a rating may be 0.1
-  out. Keeping only pairs that settle would often print a much worse explanation.
+  leave no pair in which each is the best for the other. Here rule 5 holds, and a rating may be about
+  0.1 out. Keeping only pairs that settle would often print a much worse explanation.
 - **Should a season outlive the session?** The spec doesn't mention saving, so nothing is saved.
 
 ## Rules that must always hold
@@ -35,6 +35,8 @@
 - Without an upset there is no dotted line, and the friend can't be ranked or picked.
 - Equal ratings share a rank. Pulling ahead from level counts as overtaking, and a child's first
   match doesn't. Earlier ratings leave out the friend's goals, as they are known now.
+- Inside an interchange a line shows its badge: the child's initial, or else the character in
+  brackets after the name. No two lines share one, until a crowd of over 35 runs out and shares `●`.
 - The map fits the terminal's width at the start, or 80 columns in a pipe. A caption that doesn't
   fit becomes a footnote, and a map whose lines don't fit says how wide a window it needs.
 - You pick first, and get any odd one out. Each pick redraws the map from the last match on, and

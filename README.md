@@ -99,21 +99,43 @@ too, and the tool can't tell the difference. The tests measure this on 200 seaso
 "Realistic" is ten children shuffled into five a side, with Poisson goals: two a side on average,
 plus the favorites' lead.
 
-Proved, for whatever predictions the children's ratings give:
+### Proved
+The friend, from each match's score and the children's published ratings:
 - The friend plays for at most one side in a match, only for underdogs who won or drew, and only
   where that brings the predicted margin closer to the real one.
 - No other strength, and no other choice of upsets to play in, leaves less squared error.
+- Those scores and sides are the reported ones. The proof starts once a typed line has been read as
+  a result, and holds whatever the ratings are, so it doesn't say that they are good ones.
 
-Also proved:
-- In the grid that a map is printed from, a line that leaves one cell carries on in the next.
-- When sides are picked, they take turns, and each player in the draft is on one side or still
-  waiting. There is another turn as long as anyone is waiting.
-- A line of input that is refused changes nothing.
+The maps, as far as the grid of track that they are printed from:
+- The season's map has one interchange for each match, in order. Each child is on the side that was
+  reported, and the dotted line is in just the matches, and on just the sides, that were found for
+  the friend. The same goes for the lines and matches that a route or a draft shows.
+- At an interchange each side is bunched by itself, nobody is on both, and other lines keep clear.
+- A line that leaves one cell carries on in the next, and each cell's character joins the same lines
+  as the cell does. A straight stretch is dotted just where it is the friend's.
 
-Only tested:
-- That each printed line leads from its name through the right teams to the end. The tests follow
-  the characters, without color, on generated maps.
+The session:
+- A draft starts with everyone who has played. The sides take turns, you get the player you pick,
+  and each player is on one side or still waiting. There is another turn as long as anyone is
+  waiting, and the matches don't change meanwhile.
+- A line of input that is refused changes nothing, and no command but `quit` or `exit` ends the
+  session.
+
+These hold whenever the program answers. That it never crashes or hangs isn't proved.
+
+### Checked as it runs
+The program would stop rather than go on if a map had no column for a line, if a draft listed a
+player twice, or if a sum overflowed. No test has made it do so.
+
+### Only tested
+- Turning the grid into text, with its frames, badges, labels and footnotes, and that each line is
+  there once, from its name to the end. The tests follow the printed characters, without color, for
+  classes of 2 to 40 and for 200 matches of a class of 30.
+- That the printed worths and captions are the figures that were used. The tests check the friend's
+  rules again from just the typed results and the printed map.
 - The ratings, against a slower solver.
-- Fitting the ratings and the friend together, which is a search and can miss the best pair.
-- Reading results, the rankings, routes and announcements, the captain, and that no input crashes
-  the session.
+- Fitting the ratings and the friend together, which is a search and can miss the best pair. Of
+  1,000 drawn seasons, at least 990 settle exactly, and in the rest no rating is more than 0.1 out.
+- Reading results, which matches a route calls at, its tallies, the rankings, the announcements, the
+  captain, and that no input crashes the session.
