@@ -14,30 +14,43 @@ test "ratings that were worked out by hand" {
   expect fit(2, league_of(["Ada 3-0 Ben", "Ada 0-9 Ben"]).matches, [30, none]) == [20, 0]
 }
 
-// The slow way: set each rating in turn to its best value, given the others, over and over.
-fn relaxed(played: League) -> List<F64> {
-  var values = List.filled(played.children.size, 10.0)
-  for _ in 0..1000 {
-    for child in played.everyone() {
-      var pull = 10.0 - values[child], weight = 1.0
-      for game in played.matches {
-        side = game.side_of(child) else continue
-        var miss = 10.0 * F64(game.margin())
-        for player in game.home.players { miss -= values[player] }
-        for player in game.away.players { miss += values[player] }
-        pull += F64(side.sign) * miss
-        weight += 1.0
-      }
+// The slow way: write out the normal equations, a row for each child, and eliminate each in turn.
+fn eliminated(played: League) -> List<F64> {
+  count = played.children.size
+  var rows = List.filled_by(count, child => {
+    List.filled_by(count, other => if other == child { 1.0 } else { 0.0 }) + [10.0]
+  })
 
-      values[child] += pull / weight
+  for game in played.matches {
+    signs = played.everyone().map(child => F64(game.side_of(child)?.sign else 0))
+    for child, sign in signs {
+      for at, term in signs + [10.0 * F64(game.margin())] { rows[child][at] += sign * term }
     }
   }
 
-  values
+  for child in 0..count {
+    pivot = rows[child].map(term => term / rows[child][child])
+    for edit row in rows {
+      row = List.filled_by(count + 1, at => row[at] - row[child] * pivot[at])
+    }
+
+    rows[child] = pivot
+  }
+
+  rows.map(row => row[count])
 }
 
 test "the solver agrees with a slow one" (lunchtimes: List<Lunchtime>) {
   played = League(reports_of(lunchtimes))
-  exact = relaxed(played)
+  exact = eliminated(played)
   for child, rating in fit_all(played) { expect (F64(rating) - exact[child]).abs() <= 0.501 }
+}
+
+test "a fixture that is played over and over is rated exactly, just past a rounding edge" {
+  var lines: List<Str> = ["Cy Eli Fay 3-0 Ada Ben Gus", "Cy Eli Fay 6-0 Ada Ben Gus"]
+  lines.grow_by(2, "Cy Dev Eli Fay 0-6 Ada Ben Gus")
+  lines.grow_by(67, "Cy Eli Fay 0-6 Ada Ben Gus")
+  played = league_of(lines)
+  expect (eliminated(played)[0] - 0.5091).abs() < 0.0001  // This was worked out in fractions.
+  expect fit_all(played) == [1, 1, 1, 19, 19, 19, 1]
 }
