@@ -36,6 +36,14 @@ test "when an opening rout is reversed, the reversal is the upset" {
   expect analyze(league_of([rout, rout, reversal])).friend.sides == [none, none, :home]
 }
 
+test "an opening upset isn't outvoted by the five defeats that follow it" {
+  var lines: List<Str> = ["Ada Ben Cy 6-1 Dev Eli Fay"]
+  lines.grow_by(5, "Ada Ben Cy 0-5 Dev Eli Fay")
+  found = analyze(league_of(lines))
+  expect found.friend.sides == [:home, none, none, none, none, none]
+  expect found.ratings[..3].all(small => found.ratings[3..].all(big => small < big))
+}
+
 test "ordinary luck isn't bent into an upset" {
   played = league_of(["Ada 1-0 Ben", "Ada 0-1 Ben", "Ada 0-1 Ben", "Ada 0-1 Ben", "Cy 3-0 Ada"])
   expect analyze(played).friend.appearances() == 0
