@@ -1,5 +1,5 @@
-import ./playground { Lunchtime, class_of, free_for_all, league_of, reports_of }
-import ./reports { Goals }
+import ./playground { FewGoals, Lunchtime, class_of, free_for_all, league_of, reports_of }
+import ./reports { Goals, Report }
 import ./season
 
 test "the friend is found when the three smallest beat everyone" {
@@ -42,6 +42,52 @@ test "an opening upset isn't outvoted by the five defeats that follow it" {
   found = analyze(league_of(lines))
   expect found.friend.sides == [:home, none, none, none, none, none]
   expect found.ratings[..3].all(small => found.ratings[3..].all(big => small < big))
+}
+
+type SideSize = Int where 1 <= it <= 6
+type Repeats = Int where 2 <= it <= 10
+type Lead = u32 where 3 <= it <= 20
+
+test "when the same sides keep meeting, the friend is in the odd result out, wherever it comes" (
+  size: SideSize,
+  repeats: Repeats,
+  usual_lead: Lead,
+  odd_lead: FewGoals,
+  are_swapped: [Bool; 11],
+) {
+  class = class_of(2 * size)
+  (big, small) = (class[..size], class[size..])
+  odd_day = each(0, 1, repeats)
+  reported = List.filled_by(repeats + 1, day => {
+    (big_goals, small_goals): (Goals, Goals) = if day == odd_day {
+      (0, odd_lead)
+    } else {
+      (usual_lead, 0)
+    }
+
+    if are_swapped[day] {
+      Report { home: small, home_goals: small_goals, away_goals: big_goals, away: big }
+    } else {
+      Report { home: big, home_goals: big_goals, away_goals: small_goals, away: small }
+    }
+  })
+
+  for day, side in analyze(League(reported)).friend.sides {
+    expect (side is not none) == (day == odd_day)
+  }
+}
+
+test "the visits are found just as often when one of them is the first match" {
+  var exact = 0
+  for seed in 0..200 {
+    var made_up = season.make_up(seed, "Somebody")
+    visit = made_up.friend_sides.find_where(side => side is not none) else panic("there is a visit")
+    made_up.reports.swap(0, visit)
+    made_up.friend_sides.swap(0, visit)
+    if analyze(League(made_up.reports)).friend.sides == made_up.friend_sides { exact += 1 }
+  }
+
+  expect exact >= 190
 }
 
 test "ordinary luck isn't bent into an upset" {
