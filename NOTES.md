@@ -30,7 +30,9 @@
   until named.
 - If a child's name is also a command, begin the result with `match`, or the pick with `pick`.
 - The same matches always give the same answer, but a new one can change what an earlier one meant.
-- When the first match and a later one contradict each other, the later is the likelier upset.
+- When the same sides, give or take a quarter of the children, have had different results, the odd
+  one out is the likelier upset, unless the usual winners were outnumbered. On an even record the
+  season's first match is trusted, if those matches are at least half of the season.
 - The friend stays out of an upset that is at most half the friend's strength.
 - Without an upset there is no dotted line, and the friend can't be ranked or picked.
 - Equal ratings share a rank. Pulling ahead from level counts as overtaking, and a child's first

@@ -94,7 +94,7 @@ too, and the tool can't tell the difference. The tests measure this on 200 seaso
 |-|-|
 | Its own made-up ones, with a friend worth about 8 goals and less than a goal of luck | Exactly the friend's matches, in at least 190 |
 | Realistic luck, and no friend | A friend is reported in 190, about twice a season |
-| Realistic luck, and a friend worth 6 goals | 200 of 600 appearances are found, and 337 false ones added |
+| Realistic luck, and a friend worth 6 goals | 200 of 600 appearances are found, and 332 false ones added |
 
 "Realistic" is ten children shuffled into five a side, with Poisson goals: two a side on average,
 plus the favorites' lead.

@@ -70,10 +70,10 @@ test "these seasons' goals have a Poisson count's mean and variance" {
 
 test "where no friend played, luck is nearly always put down to one" {
   set_time_limit(120s)
-  expect measure(none) == Tally { seasons_with_friend: 190, invented: 384 }
+  expect measure(none) == Tally { seasons_with_friend: 190, invented: 374 }
 }
 
 test "where a friend worth 6 goals played, a third of the appearances are found" {
   set_time_limit(120s)
-  expect measure(6.0) == Tally { seasons_with_friend: 198, played: 600, found: 200, invented: 337 }
+  expect measure(6.0) == Tally { seasons_with_friend: 198, played: 600, found: 200, invented: 332 }
 }

@@ -4,6 +4,7 @@ import random
 import ./friend { Friend, Outcome }
 import ./league { Child, League }
 import ./ratings { Tenths }
+import ./rematches
 
 pub type Analysis {
   // The part of each margin that the children are credited with, and rated on.
@@ -39,11 +40,12 @@ const rounds_per_guess = 30
 pub fn analyze(played: League) -> Analysis {
   claim is_about(result, played)
 
+  are_usual = List.filled_by(played.matches.size, at => rematches.went_as_usual(played, at))
   var rng = random.new(0)
   var best = settle(played, List.filled(played.matches.size, false))
   for _ in 0..guesses {
     candidate = settle(played, played.matches.map(_ => rng.chance(0.5)))
-    if candidate.cost(played) < best.cost(played) { best = candidate }
+    if candidate.cost(played, are_usual) < best.cost(played, are_usual) { best = candidate }
   }
 
   finish(played, best)
@@ -99,8 +101,9 @@ fn Analysis.margins_less_friend(self) -> List<Tenths?> {
 }
 
 // What the ratings minimize, plus the cost of believing in each appearance.
-fn Analysis.cost(self, played: League) -> F64 {
-  var total = cost_of_appearance * F64(@friend.appearances()) + @cost_of_hindsight(played)
+fn Analysis.cost(self, played: League, are_usual: [Bool]) -> F64 {
+  var total = cost_of_appearance * F64(@friend.appearances())
+  total += @cost_of_usual_results(played, are_usual)
   for rating in @ratings { total += F64(rating - ratings.newcomer).powi(2) }
   for at, outcome in @outcomes {
     total += F64(outcome.real - outcome.predicted - @friend.effect(at)).powi(2)
@@ -109,13 +112,18 @@ fn Analysis.cost(self, played: League) -> F64 {
   total
 }
 
-// Before the first match, only being outnumbered marks a side as the underdogs. So when it and a
-// later match contradict each other, the later one is the likelier upset, whichever was bigger.
-fn Analysis.cost_of_hindsight(self, played: League) -> F64 {
-  first = played.matches.first() else return 0.0
-  side = @friend.sides[0] else return 0.0
-  is_outnumbered = first.team(side).players.size < first.team(side.other()).players.size
-  if is_outnumbered { 0.0 } else { F64(@friend.strength).powi(2) / 2.0 }
+// When the same sides have had different results, the friend can explain either. The odd one out is
+// the likelier upset, whichever was bigger. So it costs extra to put the usual result down to the
+// friend, unless that side was outnumbered.
+fn Analysis.cost_of_usual_results(self, played: League, are_usual: [Bool]) -> F64 {
+  var total = 0.0
+  for at, game in played.matches {
+    side = @friend.sides[at] else continue
+    is_outnumbered = game.team(side).players.size < game.team(side.other()).players.size
+    if are_usual[at] and not is_outnumbered { total += F64(@friend.strength).powi(2) / 2.0 }
+  }
+
+  total
 }
 
 // The children's ratings as of an earlier day, given what is now known about the friend.
