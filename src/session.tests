@@ -27,6 +27,18 @@ test "a known name isn't split into two children for want of a comma" {
   expect session.say("Ada Mr Nobody 1-0 Ben").starts_with("Mr Nobody is imaginary.")
 }
 
+test "a child with the initial V keeps it" {
+  var session = session_after([])
+  expect session.say("Sam V, Ada 3-1 Ben, V") == "Match 1: Sam V, Ada 3-1 Ben, V"
+  expect session.say("Sam, Ada 0-1 Sam V") == "Match 2: Sam, Ada 0-1 Sam V"
+  expect session.say("route Ada, Sam V").starts_with("The route of Ada and Sam V\n")
+}
+
+test "the friend is never given a name that a result would read as two children" {
+  var session = session_after(["name Salt and Pepper"])
+  expect session.friend_name == unnamed
+}
+
 test "a mistyped line gets one line in reply, and changes nothing" {
   before = session_after(["Ada 1-0 Ben"])
   var session = copy before
