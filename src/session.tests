@@ -39,6 +39,38 @@ test "the friend is never given a name that a result would read as two children"
   expect session.friend_name == unnamed
 }
 
+test "a child's name with any initial is recorded whole, wherever it's listed, and has a route" {
+  letter = "{Char(each(u8('A')..=u8('Z')))}"
+  name =
+    each(letter, "Sam {letter}", "sam {letter.lower_ascii()}", "{letter} Smith", "Jo {letter} Li")
+  for result in [
+    "{name}, Ada 1-0 Sam",
+    "Ada, {name} 1-0 Sam",
+    "Sam 1-0 {name}, Ada",
+    "Sam 1-0 Ada, {name}",
+  ] {
+    var session = session_after([])
+    expect session.say(result) == "Match 1: {result}"
+    expect session.say("route Ada, {name}").starts_with("The route of Ada and {name}\n")
+    expect session.say("route {name}, Sam").starts_with("The route of {name} and Sam\n")
+  }
+}
+
+const name_parts: List<Text> = ["Tom", "V", "v", "vs", "and", "&", ",", "Jr,", "47", "-"]
+
+test "whatever name the friend is allowed means the friend in a route, and is never a child" {
+  name = "{each("Sam", "V", "And")} {each(name_parts)}{each("", " Jerry")}"
+  var session = session_after(["Sam 5-0 Ada, Ben, Cy", "name {name}"])
+  if session.friend_name == unnamed {
+    expect name.words().any(word => word.lower_ascii() is "and" | "&" | "vs" or word.has(','))
+    return
+  }
+
+  expect session.say("route Ada, {name}").starts_with("The route of Ada and {name}\n")
+  for result in ["{name}, Ada 1-0 Ben", "Ben 1-0 Ada, {name}"] { _ = session.say(result) }
+  expect session.reports.size == 1
+}
+
 test "a mistyped line gets one line in reply, and changes nothing" {
   before = session_after(["Ada 1-0 Ben"])
   var session = copy before
