@@ -25,7 +25,8 @@
 ## Other rules
 - A score may be written `3-1`, `3 - 1` or `3:1`, and goals have to fit in 32 bits.
 - A name starts with a letter, ignores case and keeps its first spelling. In a list of names,
-  `and`, `&`, `v` and `vs` separate them too.
+  `and`, `&` and `vs` separate them too, so no name can have those or a comma, even the friend's.
+- `V` is an initial, except between a route's two names, or as a small `v` straight after a score.
 - A child can't be listed twice in a match, or share a name with the friend, who is "Somebody"
   until named.
 - If a child's name is also a command, begin the result with `match`, or the pick with `pick`.

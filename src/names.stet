@@ -21,7 +21,8 @@ pub fn parse(text: Str) -> Text {
   name
 }
 
-fn is_joining_word(word: Str) -> Bool { word.lower_ascii() is "," | "and" | "&" | "v" | "vs" }
+// "v" isn't one, since it may be an initial.
+fn is_joining_word(word: Str) -> Bool { word.lower_ascii() is "," | "and" | "&" | "vs" }
 
 // Where spaces separate names, each new word is a name. Where commas do, "Big Sam" is one name.
 pub type Separator = spaces | commas

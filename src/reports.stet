@@ -51,6 +51,7 @@ pub fn parse(line: Str, known_names: [Text] = []) -> Report {
   while end < words.size and is_part_of_score(words[end]) { end += 1 }
   if words[end..].any(word => is_part_of_score(word)) { fail Problem.bad_score }
   (home_goals, away_goals) = parse_score(words[start..end].join(" "))
+  if words.get(end) == "v" { end += 1 }  // As in "Ada 3-1 v Ben". A capital V is an initial.
 
   separator = names.separator_of(line)
   home = names.parse_list(words[..start].join(" "), separator, known_names)

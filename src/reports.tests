@@ -4,6 +4,8 @@ test "a match can be written in several ways" {
     "Ada Ben 3:1 Cy Dev",
     "  Ada and Ben 3 - 1 Cy & Dev ",
     "Ada,Ben 3–1 Cy,Dev",
+    "Ada Ben 3-1 v Cy Dev",
+    "Ada, Ben 3-1 vs Cy, Dev",
   )
   expect parse(line)
     == Report { home: ["Ada", "Ben"], home_goals: 3, away_goals: 1, away: ["Cy", "Dev"] }

@@ -206,6 +206,12 @@ fn find_pair(known: Network, typed: Str) -> (Player, Player) {
     }
   }
 
+  // Only now is a V taken for "versus", and not for an initial.
+  sides = words.split_where(word => word.equals_no_case_ascii("v"))
+  if sides is [first, second] and not first.is_empty() and not second.is_empty() {
+    return (find_player(known, first.join(" ")), find_player(known, second.join(" ")))
+  }
+
   fail Refusal { message: "Give two names, like this: route Ada, Ben" }
 }
 
@@ -262,6 +268,10 @@ fn Session.cancel_picking(edit self) -> List<Text> {
 fn Session.name_friend(edit self, typed: Str?) -> List<Text> {
   words = typed else fail Refusal { message: "Give a name, like this: name Mr Nobody" }
   name = names.parse(words)
+  if names.parse_list(name, :commas) != [name] {
+    fail Refusal { message: "That sounds like a list. Give one name, like this: name Mr Nobody" }
+  }
+
   if League(@reports).find(name) is not none {
     fail Refusal { message: "{name} is a real child. Choose another name." }
   }

@@ -115,7 +115,7 @@ test "a route's two names can be separated in several ways" {
   var session = session_after(["Big Sam 5-0 Ben, Cy, Dev", "name Mr Nobody"])
   expect session.say("route big sam{each(" ", ", ", " v ", " and ")}Mr Nobody")
     .starts_with("The route of Big Sam and Mr Nobody")
-  expect session.say("route Ben Zed") == "There is no Zed line."
+  expect session.say("route Ben{each(" ", " v ")}Zed") == "There is no Zed line."
 }
 
 test "the news covers the latest matches, one match or all of them" {
