@@ -144,6 +144,11 @@ test "a friend with a number in the name can be picked" {
   expect session.say("agent 47").starts_with("You pick Agent 47.")
 }
 
+test "answering the prompt with a friend called Exit doesn't throw the season away" {
+  var session = session_after(["Ada 5-0 Ben Cy Dev", "name Exit", "draft"])
+  expect session.say("Exit").starts_with("You pick Exit.") and not session.is_over
+}
+
 test "picking ends with a match or a cancellation, and neither is recorded" {
   var session = session_after(["Ada 1-0 Ben", "draft", each("pick Ben", "cancel")])
   expect session.say("pick Ada") == "Type \"draft\" to start picking sides."
