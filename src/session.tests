@@ -178,6 +178,14 @@ test "any conversation gets answers, and keeps the friend apart from the childre
 
 const commands = "season map name rankings route news draft pick cancel matches remove clear undo"
 
+test "any name that is offered in a draft picks that player, even if it starts with a command" {
+  name = each("{commands} help quit exit match add rank tomorrow".words().list()) + each("", " Boy")
+  setup = each(["match {name}, Ada 1-0 Ben, Cy", "map"], ["Ada 5-0 Ben Cy Dev", "name {name}"])
+  var session = session_after(setup)
+  expect session.say("draft").contains("  {name} (")
+  expect session.say(name).starts_with("You pick {name}.")
+}
+
 test "a command with a letter missing or doubled gets one line, and changes nothing" {
   before = session_after(["Ada 5-0 Ben Cy Dev", each("map", "draft")])
   for command in "{commands} quit exit".words() {
