@@ -29,7 +29,8 @@
 - `V` is an initial, except between a route's two names, or as a small `v` straight after a score.
 - A child can't be listed twice in a match, or share a name with the friend, who is "Somebody"
   until named.
-- If a child's name is also a command, begin the result with `match`, or the pick with `pick`.
+- If a result's first name is also a command, begin it with `match`. In a draft, the name of someone
+  who is waiting picks them, even if it is also a command.
 - The same matches always give the same answer, but a new one can change what an earlier one meant.
 - When the same sides, give or take a quarter of the children, have had different results, the odd
   one out is the likelier upset, unless the usual winners were outnumbered. On an even record the

@@ -90,6 +90,7 @@ fn Session.obey(edit self, typed: [u8]) -> List<Text> {
   command = word.lower_ascii()
   match (command[..], rest) {
     ("", none) => []
+    _ if @is_waiting(line) => @pick(line)  // The prompt asks for a name, so that comes first.
     ("help" | "?", none) => help
     ("season", _) => @make_up_season(rest)
     ("map", none) => @draw_map()
@@ -244,6 +245,13 @@ fn Session.start_picking(edit self) -> List<Text> {
   game = @picking.take() else Tomorrow(known, @next_seed())
   @picking = game
   game.briefing(known, @screen)
+}
+
+// Whether sides are being picked, and this is the name of someone who can still be taken.
+fn Session.is_waiting(self, name: Str) -> Bool {
+  game = @picking else return false
+  if names.are_same(name, @friend_name) { return game.draft.waiting.has(:friend) }
+  League(@reports).find(name) is some(child) and game.draft.waiting.has(:child(child))
 }
 
 fn Session.pick(edit self, name: Str) -> List<Text> {
