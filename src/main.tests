@@ -1,5 +1,5 @@
 // These tests run the real main on a simulated machine.
-import server/scenarios { becomes_true, run_command, start_command }
+import server/scenarios { HostProcess, becomes_true, run_command, start_command }
 import ./tracer { trace_all }
 
 fn with_tool(scene: fn()) { scenarios.run(main, autostart: false, scene) }
@@ -47,5 +47,23 @@ test "the map fits the terminal that it starts in, so no row is wrapped" with sc
     printed = process.stdout().lines().map(line => "{line}")
     expect trace_all(printed).size == 10
     expect printed.all(line => not line.starts_with(" ") or line.char_count() <= columns)
+  })
+}
+
+// Types one line, and returns the reply, which is known to be over once `last_words` is printed.
+fn ask(process: HostProcess, line: Str, last_words: Str) -> List<Text> {
+  start = process.stdout().size
+  process.type_text("{line}\r")
+  expect becomes_true(1s, () => process.stdout()[start..].contains(last_words))
+  process.stdout()[start..].lines().map(row => "{row}")
+}
+
+test "a map that asks for a wider window stops asking once it has one" with scenarios {
+  with_tool(() => {
+    process = start_command("--color off", has_terminal: true)
+    process.resize(30, 24)
+    expect ask(process, "season 7", "Change here").has("This map needs a window 36 columns wide.")
+    process.resize(100, 24)
+    expect not ask(process, "map", "Change here").any(row => row.contains("needs a window"))
   })
 }
