@@ -67,3 +67,28 @@ test "a map that asks for a wider window stops asking once it has one" with scen
     expect not ask(process, "map", "Change here").any(row => row.contains("needs a window"))
   })
 }
+
+test "every map fits the window as it is when the line is typed" with scenarios {
+  (before, after) = each((120, 40), (40, 120), (80, 60))
+  (line, last_words) = each(
+    ("map", "is worth"),
+    ("route Ada Mo", "running"),
+    ("draft", "Your pick"),
+    ("Ada", "Your pick"),
+  )
+  replies = [before, after].map(start => {
+    var reply = List<Text>()
+    with_tool(() => {
+      process = start_command("--color off --seed 1", has_terminal: true)
+      process.resize(start, 24)
+      _ = ask(process, "season 7\rdraft", "Your pick")
+      process.resize(after, 24)
+      reply = ask(process, line, last_words)
+    })
+
+    reply
+  })
+
+  expect replies[0] == replies[1]
+  expect replies[0].all(row => not row.starts_with(" ") or row.char_count() <= after)
+}
