@@ -41,7 +41,7 @@
   match doesn't. Earlier ratings leave out the friend's goals, as they are known now.
 - Inside an interchange a line shows its badge: the child's initial, or else the character in
   brackets after the name. No two lines share one, until a crowd of over 35 runs out and shares `●`.
-- The map fits the terminal's width at the start, or 80 columns in a pipe. A caption that doesn't
+- A map fits the terminal's width as it's drawn, or 80 columns in a pipe. A caption that doesn't
   fit becomes a footnote, and a map whose lines don't fit says how wide a window it needs.
 - You pick first, and get any odd one out. Each pick redraws the map from the last match on, and
   `map` draws all of it. The matches can't be changed meanwhile.

@@ -38,11 +38,12 @@ fn print_reply(lines: [Text]) {
   Console.print("")
 }
 
-fn converse(take conversation: Session) {
+fn converse(take conversation: Session, color: When) {
   var input = io.stdin()
   print_reply(session.welcome)
   while not conversation.is_over {
     line = input.read_line() else return
+    conversation.show_on(find_display(color))  // The window may have been resized.
     print_reply(conversation.respond(line))
   }
 }
@@ -51,6 +52,6 @@ fn main() -> u8 {
   options = cli.read<Options>(program) catch e { return cli.report(e) }
   conversation =
     Session(find_display(options.color), options.seed else Random.below(Int.max_value()))
-  converse(conversation) catch e { return io.report(2, "{program}: {e}") }
+  converse(conversation, options.color) catch e { return io.report(2, "{program}: {e}") }
   0
 }

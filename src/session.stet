@@ -60,6 +60,8 @@ const help: List<Text> = [
 
 pub fn Session.new(screen: Display, seed: Int) -> Session { Session { screen, seed } }
 
+pub fn Session.show_on(edit self, screen: Display) { @screen = screen }
+
 pub fn Session.respond(edit self, typed: [u8]) -> List<Text> {
   @obey(typed) catch e {
     match e {
