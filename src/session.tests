@@ -103,6 +103,13 @@ test "a made-up season doesn't lose the typed matches" {
   expect session.say("matches") == "Match 1: Ada 1-0 Ben"
 }
 
+test "a season's number repeats it, even after the friend is named" {
+  var session = session_after(["season 7", "name Ben"])
+  before = session.say("matches")
+  _ = session.say("season 7")
+  expect session.say("matches") == before
+}
+
 test "the friend and a child never share a name" {
   var session = session_after(["Ada 5-0 Ben Cy Dev", "name Mr  Nobody"])
   expect session.say("rankings").contains("1  Mr Nobody")
