@@ -111,3 +111,17 @@ test "in every season, the three smallest beat everyone" (seed: Int) {
     expect not report.players().has("Ada")
   }
 }
+
+test "the friend's name changes nothing in a season but a child who would share it" (seed: Int) {
+  name = each(register.words().list())
+  (plain, named) = (make_up(seed, "Somebody"), make_up(seed, name))
+  children = Set.of(plain.reports.flat_map(report => report.players()))
+  for at, report in named.reports {
+    expect not report.players().has(name)
+    expect Report {
+      ..report,
+      home: report.home.map(child => if children.has(child) { child } else { "{name}" }).sorted(),
+      away: report.away.map(child => if children.has(child) { child } else { "{name}" }).sorted(),
+    } == plain.reports[at]
+  }
+}
