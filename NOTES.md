@@ -29,6 +29,7 @@
 - `V` is an initial, except between a route's two names, or as a small `v` straight after a score.
 - A child can't be listed twice in a match, or share a name with the friend, who is "Somebody"
   until named.
+- In a made-up season, a child who would have the friend's name is given another.
 - If a result's first name is also a command, begin it with `match`. In a draft, the name of someone
   who is waiting picks them, even if it is also a command.
 - The same matches always give the same answer, but a new one can change what an earlier one meant.

@@ -24,11 +24,12 @@ fn Fixture.advantage(self) -> F64 {
   @home.sum(pupil => pupil.ability) - @away.sum(pupil => pupil.ability)
 }
 
-// No child is given the friend's name.
+// A child who would have the friend's name gets another, and the season is otherwise the same.
 pub fn make_up(seed: Int, friend_name: Str) -> Season {
   var rng = random.new(seed)
-  available = register.words().filter(name => not names.are_same(name, friend_name))
-  chosen = rng.sample(available, abilities.size)
+  drawn = rng.sample(register.words().list(), abilities.size)
+  spare = register.words().first_where(name => not drawn.has(name)) else panic("a name is left")
+  chosen = drawn.map(name => if names.are_same(name, friend_name) { spare } else { name })
   pupils = List.filled_by(abilities.size, at => Pupil { name: chosen[at], ability: abilities[at] })
 
   // The friend stays away for the first few days, and saves the best for the last visit.
