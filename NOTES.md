@@ -11,6 +11,17 @@
 - **Which gives way when the ratings and the friend can't both be exact?** Rounding to tenths can
   leave no pair in which each is the best for the other. Here rule 5 holds, and a rating may be about
   0.1 out. Keeping only pairs that settle would often print a much worse explanation.
+- **Should a new name have to be confirmed?** Here anything that reads as a result is recorded. So
+  `Bne`, `Dev.` and the `Ada Ben` of `Ada Ben 3-1 Cy, Dev` each become a new child, and that last one
+  then swallows Ada and Ben in lines with no commas. Asking would slow down every real newcomer.
+- **Should a score outrank a command?** Here the command wins, so `Add Ben 1-0 Cy` leaves out a
+  child called Add, and `Name Ben 1-0 Cy` renames the friend.
+- **Does a big class have to fit in 80 columns?** Here the map asks for a wider window, and until it
+  gets one the terminal cuts its lines. A class of 30 needs 81 columns from the 38th match, and
+  three against 21 need 96, since every interchange is centered. Fitting them needs another layout.
+- **Must a made-up season's giant-killing always get the dotted line?** Here the tool isn't told
+  the answer. In about 4 seasons in 100, such as `season 34`, it rates the three smallest highly
+  instead. It could throw such seasons away, but some numbers would then give other seasons.
 - **Should a season outlive the session?** The spec doesn't mention saving, so nothing is saved.
 
 ## Rules that must always hold
@@ -20,7 +31,7 @@
 4. The friend appears only where that brings the prediction closer to the real score.
 5. Given the children's ratings, no other strength or appearances would explain the upsets better.
 6. When we pick sides we take turns, nobody is picked twice, and nobody is left out.
-7. A line that I mistype changes nothing, and never ends the session.
+7. A line that is refused changes nothing, and a slip never ends the session.
 
 ## Other rules
 - A score may be written `3-1`, `3 - 1` or `3:1`, and goals have to fit in 32 bits.

@@ -104,8 +104,9 @@ The friend, from each match's score and the children's published ratings:
 - The friend plays for at most one side in a match, only for underdogs who won or drew, and only
   where that brings the predicted margin closer to the real one.
 - No other strength, and no other choice of upsets to play in, leaves less squared error.
-- Those scores and sides are the reported ones. The proof starts once a typed line has been read as
-  a result, and holds whatever the ratings are, so it doesn't say that they are good ones.
+- Those scores and sides are the ones that `matches` lists. The proof starts from that list, and
+  holds whatever the ratings are. So it doesn't say that they are good ones, or that the right
+  matches are called upsets.
 
 The maps, as far as the grid of track that they are printed from:
 - The season's map has one interchange for each match, in order. Each child is on the side that was
@@ -116,11 +117,10 @@ The maps, as far as the grid of track that they are printed from:
   as the cell does. A straight stretch is dotted just where it is the friend's.
 
 The session:
-- A draft starts with everyone who has played. The sides take turns, you get the player you pick,
-  and each player is on one side or still waiting. There is another turn as long as anyone is
-  waiting, and the matches don't change meanwhile.
+- A draft starts with everyone who has played. The sides take turns, your pick joins your side, and
+  each player is on one side or still waiting. The matches don't change meanwhile.
 - A line of input that is refused changes nothing, and no command but `quit` or `exit` ends the
-  session.
+  session. A slip that still reads as a result isn't refused, so check the reply, and `undo` it.
 
 These hold whenever the program answers. That it never crashes or hangs isn't proved.
 
@@ -137,5 +137,8 @@ player twice, or if a sum overflowed. No test has made it do so.
 - The ratings, against a slower solver.
 - Fitting the ratings and the friend together, which is a search and can miss the best pair. Of
   1,000 drawn seasons, at least 990 settle exactly, and in the rest no rating is more than 0.1 out.
+- That when the same sides keep meeting, the friend is in the odd result out.
+- Keeping the list of results through `remove`, `clear` and `undo`, finding a player by name, and
+  that a draft goes on until nobody is waiting.
 - Reading results, which matches a route calls at, its tallies, the rankings, the announcements, the
   captain, and that no input crashes the session.
