@@ -12,7 +12,7 @@
   leave no pair in which each is the best for the other. Here rule 5 holds, and a rating may be about
   0.1 out. Keeping only pairs that settle would often print a much worse explanation.
 - **Should a new name have to be confirmed?** Here anything that reads as a result is recorded. So
-  `Bne`, `Dev.` and the `Ada Ben` of `Ada Ben 3-1 Cy, Dev` each become a new child, and that last one
+  `Bne`, `Dev.` and the `Ada Ben` of `Ada Ben 3-1 Cy, Dev` each become a new child, and the last
   then swallows Ada and Ben in lines with no commas. Asking would slow down every real newcomer.
 - **Should a score outrank a command?** Here the command wins, so `Add Ben 1-0 Cy` leaves out a
   child called Add, and `Name Ben 1-0 Cy` renames the friend.

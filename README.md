@@ -137,7 +137,8 @@ player twice, or if a sum overflowed. No test has made it do so.
 - The ratings, against a slower solver.
 - Fitting the ratings and the friend together, which is a search and can miss the best pair. Of
   1,000 drawn seasons, at least 990 settle exactly, and in the rest no rating is more than 0.1 out.
-- That when the same sides keep meeting, the friend is in the odd result out.
+- That when two sides of equal size keep meeting, and just one result goes the other way, the friend
+  is in that match and no other.
 - Keeping the list of results through `remove`, `clear` and `undo`, finding a player by name, and
   that a draft goes on until nobody is waiting.
 - Reading results, which matches a route calls at, its tallies, the rankings, the announcements, the
