@@ -75,6 +75,22 @@ test "a class of 30 can be followed for a school year, with every label a footno
   expect printed.last() == "This map needs a window 81 columns wide."
 }
 
+test "when the three smallest beat everyone, the map fits in 80 columns" {
+  class = class_of(3 + each(21, 18, 27))
+  upset = Report { home: class[..3], home_goals: 4, away_goals: 3, away: class[3..] }
+  expect not expect_true_map([upset]).any(line => line.contains("needs a window"))
+}
+
+test "an evenly split class of 30 still fits in 80 columns after its 38th match" {
+  var rng = random.new(38)
+  printed = expect_true_map(List.filled_by(38, _ => {
+    class = rng.sample(class_of(30), 30)
+    reports.parse("{class[..15].join(" ")} {rng.below(9)}-{rng.below(9)} {class[15..].join(" ")}")
+  }))
+
+  expect not printed.any(line => line.contains("needs a window"))
+}
+
 test "each line shows its own badge, whatever the names" {
   lines = [
     "Sam, Sally, sid, Big Sam 5-0 Émile, Vic, vera, ßeta",
