@@ -62,6 +62,9 @@ fn lay_out(plan: Plan, screen: Display) -> Sheet {
   require plan.stops.size > 0
   claim calls_at(result.frames.values(), plan.stops)
 
+  // However the sides are split, a class of 30 and the friend leave room for a footnote's number.
+  claim if plan.lines.size <= 31 { track_columns(result.width) + " [999]".size <= 80 }
+
   players = plan.lines.map(line => line.player)
   side_sizes = plan.stops.map(stop => max(stop.sides.home.size, stop.sides.away.size))
   width = layout.width_for(players.size, side_sizes.max() else panic("there is a stop"))
