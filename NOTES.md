@@ -16,9 +16,6 @@
   then swallows Ada and Ben in lines with no commas. Asking would slow down every real newcomer.
 - **Should a score outrank a command?** Here the command wins, so `Add Ben 1-0 Cy` leaves out a
   child called Add, and `Name Ben 1-0 Cy` renames the friend.
-- **Does a big class have to fit in 80 columns?** Here the map asks for a wider window, and until it
-  gets one the terminal cuts its lines. A class of 30 needs 81 columns from the 38th match, and
-  three against 21 need 96, since every interchange is centered. Fitting them needs another layout.
 - **Must a made-up season's giant-killing always get the dotted line?** Here the tool isn't told
   the answer. In about 4 seasons in 100, such as `season 34`, it rates the three smallest highly
   instead. It could throw such seasons away, but some numbers would then give other seasons.
@@ -32,6 +29,8 @@
 5. Given the children's ratings, no other strength or appearances would explain the upsets better.
 6. When we pick sides we take turns, nobody is picked twice, and nobody is left out.
 7. A line that is refused changes nothing, and a slip never ends the session.
+8. An 80-column window cuts no line of an ordinary class. With up to 30 children, the friend and 200
+   matches, the track of every map, route and draft fits, however the sides are split.
 
 ## Other rules
 - A score may be written `3-1`, `3 - 1` or `3:1`, and goals have to fit in 32 bits.
@@ -55,6 +54,8 @@
   brackets after the name. No two lines share one, until a crowd of over 35 runs out and shares `●`.
 - A map fits the terminal's width as it's drawn, or 80 columns in a pipe. A caption that doesn't
   fit becomes a footnote, and a map whose lines don't fit says how wide a window it needs.
+- The track's width depends only on the number of lines. Names of up to 16 columns stay beside it in
+  a window of 28 columns and two more for each line, which is up to 26 lines in 80 columns.
 - You pick first, and get any odd one out. Each pick redraws the map from the last match on, and
   `map` draws all of it. The matches can't be changed meanwhile.
 - The captain takes whoever seems best, with a secret opinion of the friend that changes with each

@@ -15,25 +15,25 @@ Type `season` for a made-up season, or type your own results:
     map
 
 ```
-   ╭┄┄┄┄┄┄┄┄┄┄┄┄┄┄┄┄┄┄┄┄┄┄┄ Mr Nobody (?)
-   ┆   ╭─────────────────── Cy
-   ┆   │ ╭───────────────── Ben
-   ┆   │ │ ╭─────────────── Ada
-   ┆   │ │ │   ╭─────────── Dev
-   ┆   │ │ │   │ ╭───────── Eli
-   ┆   │ │ │   │ │ ╭─────── Fay
-   ┆  ╔╧═╧═╧═══╧═╧═╧╗       Match 1, Bike Sheds
-   ┆  ║C B A v D E F║       0  Ada, Ben, Cy
-   ┆  ╚╤═╤═╤═══╤═╤═╤╝       6  Dev, Eli, Fay
+   ╭┄┄┄┄┄┄┄┄┄┄┄┄┄┄┄┄┄┄┄┄┄ Mr Nobody (?)
+   ┆   ╭───────────────── Cy
+   ┆   │ ╭─────────────── Ben
+   ┆   │ │ ╭───────────── Ada
+   ┆   │ │ │   ╭───────── Dev
+   ┆   │ │ │   │ ╭─────── Eli
+   ┆   │ │ │   │ │ ╭───── Fay
+   ┆  ╔╧═╧═╧═══╧═╧═╧╗     Match 1, Bike Sheds
+   ┆  ║C B A v D E F║     0  Ada, Ben, Cy
+   ┆  ╚╤═╤═╤═══╤═╤═╤╝     6  Dev, Eli, Fay
    ┆   │ ╰─┼─╮ │ │ │
    ┆   │ ╭─┼─┼─╯ │ │
    ┆   │ │ │ ╰─╮ │ │
    ┆   ╰─┼─┼─╮ │ │ │
    ┆   ╭─┼─┼─┼─┼─╯ │
    ┆   │ │ │ ╰─┼─╮ │
-   ┆  ╔╧═╧═╧═══╧═╧═╧╗       Match 2, Wet Paint
-   ┆  ║E D A v B C F║       4  Ada, Dev, Eli
-   ┆  ╚╤═╤═╤═══╤═╤═╤╝       2  Ben, Cy, Fay
+   ┆  ╔╧═╧═╧═══╧═╧═╧╗     Match 2, Wet Paint
+   ┆  ║E D A v B C F║     4  Ada, Dev, Eli
+   ┆  ╚╤═╤═╤═══╤═╤═╤╝     2  Ben, Cy, Fay
    ╰┄╮ │ │ │   │ │ │
      ┆ │ ╰─┼─╮ │ │ │
      ┆ │ ╭─┼─┼─╯ │ │
@@ -41,19 +41,19 @@ Type `season` for a made-up season, or type your own results:
      ┆ ╰─┼─┼─╮ │ │ │
      ┆ ╭─┼─┼─┼─┼─╯ │
      ┆ │ │ │ ╰─┼─╮ │
-    ╔╧═╧═╧═╧═══╧═╧═╧╗       Match 3, Lost Property
-    ║? C B A v D E F║       4  Ada, Ben, Cy
-    ╚╤═╤═╤═╤═══╤═╤═╤╝       1  Dev, Eli, Fay
-     ┆ │ │ │   │ │ │        UPSET: winners should have lost by 5.2.
-     ┆ │ │ │   │ │ │        With Mr Nobody, they'd have won by 3.0.
+    ╔╧═╧═╧═╧═══╧═╧═╧╗     Match 3, Lost Property
+    ║? C B A v D E F║     4  Ada, Ben, Cy
+    ╚╤═╤═╤═╤═══╤═╤═╤╝     1  Dev, Eli, Fay
+     ┆ │ │ │   │ │ │      UPSET: winners should have lost by 5.2.
+     ┆ │ │ │   │ │ │      With Mr Nobody, they'd have won by 3.0.
      ┆ │ │ │   │ │ │
-     ╰┄┼┄┼┄┼┄┄┄┼┄┼┄┼┄┄┄┄┄┄┄ 1. Mr Nobody, worth 8.2
-       │ │ │   ╰─┼─┼─────── 2. Dev, worth 1.9
-       │ │ │     ╰─┼─────── 2. Eli, worth 1.9
-       │ │ │       ╰─────── 4. Fay, worth 1.8
-       │ │ ╰─────────────── 5. Ada, worth 0.2
-       │ ╰───────────────── 6. Ben, worth 0.1
-       ╰─────────────────── 6. Cy, worth 0.1
+     ╰┄┼┄┼┄┼┄┄┄┼┄┼┄┼┄┄┄┄┄ 1. Mr Nobody, worth 8.2
+       │ │ │   ╰─┼─┼───── 2. Dev, worth 1.9
+       │ │ │     ╰─┼───── 2. Eli, worth 1.9
+       │ │ │       ╰───── 4. Fay, worth 1.8
+       │ │ ╰───────────── 5. Ada, worth 0.2
+       │ ╰─────────────── 6. Ben, worth 0.1
+       ╰───────────────── 6. Cy, worth 0.1
 ```
 
 Follow a line downward, and go straight on at each `┼`. The dotted line is the friend's.
@@ -115,6 +115,8 @@ The maps, as far as the grid of track that they are printed from:
 - At an interchange each side is bunched by itself, nobody is on both, and other lines keep clear.
 - A line that leaves one cell carries on in the next, and each cell's character joins the same lines
   as the cell does. A straight stretch is dotted just where it is the friend's.
+- With up to 31 lines, which is 30 children and the friend, the track leaves room in 80 columns for
+  a three-digit footnote number, however the sides are split.
 
 The session:
 - A draft starts with everyone who has played. The sides take turns, your pick joins your side, and
@@ -132,6 +134,8 @@ player twice, or if a sum overflowed. No test has made it do so.
 - Turning the grid into text, with its frames, badges, labels and footnotes, and that each line is
   there once, from its name to the end. The tests follow the printed characters, without color, for
   classes of 2 to 40 and for 200 matches of a class of 30.
+- That the printed rows of a map, a route or a draft then fit in 80 columns, with no request for a
+  wider window, and that names stay beside the track where there is room.
 - That the printed worths and captions are the figures that were used. The tests check the friend's
   rules again from just the typed results and the printed map.
 - The ratings, against a slower solver.

@@ -66,8 +66,7 @@ fn lay_out(plan: Plan, screen: Display) -> Sheet {
   claim if plan.lines.size <= 31 { track_columns(result.width) + " [999]".size <= 80 }
 
   players = plan.lines.map(line => line.player)
-  side_sizes = plan.stops.map(stop => max(stop.sides.home.size, stop.sides.away.size))
-  width = layout.width_for(players.size, side_sizes.max() else panic("there is a stop"))
+  width = layout.width_for(players.size)
   badges = Map.of(plan.lines, line => (line.player, line.badge))
   var sheet = Sheet { screen, width, badges, track: Grid(width) }
 
@@ -178,7 +177,9 @@ fn Sheet.overlay(self, edit glyphs: [Glyph], frame: Frame, cells: [Cell]) {
 
   glyphs[2 * first] = Glyph { char: frame.tier.left }
   glyphs[2 * last + 2] = Glyph { char: frame.tier.right }
-  if frame.tier == :platform { glyphs[glyphs.size / 2] = Glyph { char: 'v' } }
+  if frame.tier == :platform {
+    glyphs[2 * frame.sides.center(@width) + 1] = Glyph { char: 'v' }
+  }
 
   for column in first..=last {
     line = cells[column].top() else continue

@@ -1,7 +1,7 @@
 // Decides which column each line needs at an interchange, and routes it there.
 //
-// Every interchange is in the middle of the map. The home side is bunched to the left of the
-// center column and the away side to its right, and lines that aren't playing pass outside.
+// The home side is bunched to the left of the interchange's center column and the away side to its
+// right, and lines that aren't playing pass outside.
 import ./grid { Grid, Move }
 import ./league { Player }
 
@@ -17,15 +17,20 @@ pub fn Sides.new(take home: List<Player>, take away: List<Player>) -> Sides {
 
 pub fn Sides.has(self, line: Player) -> Bool { @home.has(line) or @away.has(line) }
 
+// The column between the sides. It's the middle of the map, unless a large side needs the room.
+pub fn Sides.center(self, width: Size) -> Int {
+  leftmost = max(@home.size, 1) + 1
+  rightmost = width - 1 - (max(@away.size, 1) + 1)
+  min(max(width / 2, leftmost), rightmost)
+}
+
 // The first and last columns inside the interchange. An empty side still has a platform.
-pub fn Sides.span(self, width: Int) -> (Int, Int) {
-  (width / 2 - max(@home.size, 1), width / 2 + max(@away.size, 1))
+pub fn Sides.span(self, width: Size) -> (Int, Int) {
+  (@center(width) - max(@home.size, 1), @center(width) + max(@away.size, 1))
 }
 
 // Leaves room for every line, the center, two empty platforms and a gap beside each.
-pub fn width_for(line_count: Size, largest_side: Size) -> Size {
-  2 * max(largest_side + 1, line_count.ceil_div(2) + 2) + 1
-}
+pub fn width_for(line_count: Size) -> Size { line_count + 5 }
 
 // Each side's lines are all in its own columns beside the center. Other lines keep clear of those,
 // of the center and of the frame.
@@ -33,7 +38,7 @@ pub spec fn is_bunched(lanes: [Player?], sides: Sides) -> Bool {
   (every line in sides.home { lanes.has(line) })
     and (every line in sides.away { lanes.has(line) })
     and every column, lane in lanes {
-      if lane is some(line) { belongs_at(line, column - lanes.size / 2, sides) }
+      if lane is some(line) { belongs_at(line, column - sides.center(lanes.size), sides) }
     }
 }
 
@@ -48,7 +53,7 @@ pub fn arrange(lanes: [Player?], lines: [Player], sides: Sides) -> List<Player?>
   claim is_bunched(result, sides)
   claim every line in lines { result.has(line) }
 
-  center = lanes.size / 2
+  center = sides.center(lanes.size)
   (first, last) = sides.span(lanes.size)
   columns = List.filled_by(lanes.size, column => column)
   resting = lines.filter(line => not sides.has(line))

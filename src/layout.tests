@@ -19,13 +19,15 @@ test "two lines swap columns by way of an empty one" {
   expect track.rows.size == rows_before + 3
 }
 
+test "an interchange leaves the middle only as far as a side needs" {
+  lines = List.filled_by(24, child => Player.child(child))
+  (home, center) = each((12, 14), (11, 14), (13, 14), (14, 15), (21, 22), (3, 6), (0, 3), (24, 25))
+  expect Sides { home: lines[..home], away: lines[home..] }.center(width_for(24)) == center
+}
+
 test "teams are bunched by the center, whoever plays" (lunchtimes: List<[Place; 6]>) {
   lines = List.filled_by(6, child => Player.child(child))
-  largest = lunchtimes.flat_map(places => {
-    [Place.home, Place.away].map(side => places.count(place => place == side))
-  })
-
-  width = width_for(6, largest.max() else 0)
+  width = width_for(6)
   var track = track_with(List.filled_by(width, column => lines.get(column)))
   for places in lunchtimes {
     sides = Sides {
@@ -35,7 +37,8 @@ test "teams are bunched by the center, whoever plays" (lunchtimes: List<[Place; 
 
     reroute(edit track, arrange(track.lanes(), lines, sides))
     for child, place in places {
-      offset = (track.lanes().find(lines[child]) else panic("a line was lost")) - width / 2
+      offset =
+        (track.lanes().find(lines[child]) else panic("a line was lost")) - sides.center(width)
       expect (place == :home) == (-sides.home.size <= offset < 0)
       expect (place == :away) == (0 < offset <= sides.away.size)
     }

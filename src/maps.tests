@@ -72,7 +72,7 @@ test "a class of 30 can be followed for a school year, with every label a footno
 
   // There are 31 lines, with the friend's, and each has a label at both ends.
   expect printed.count(line => line.starts_with("[")) == 200 + 2 * 31
-  expect printed.last() == "This map needs a window 81 columns wide."
+  expect not printed.any(line => line.contains("needs a window"))
 }
 
 test "when the three smallest beat everyone, the map fits in 80 columns" {
@@ -144,6 +144,14 @@ test "long captions and narrow windows never push a row of track over the edge" 
 test "a map that can't fit says so" {
   printed = diagram.draw(whole_season(network_of(["Ada 1-0 Ben"])), Display { columns: 10 })
   expect printed.last() == "This map needs a window 19 columns wide."
+}
+
+test "a crowd that can't fit in 80 columns gets the window that it asks for" {
+  class = class_of(40)
+  reported = [Report { home: class[..3], home_goals: 4, away_goals: 3, away: class[3..] }]
+  expect expect_true_map(reported).last() == "This map needs a window 98 columns wide."
+  expect expect_true_map(reported, Display { columns: 98 }).last() is some(last)
+    and last.starts_with("[")
 }
 
 expect badges(["Sam", "Sally", "ada", "Émile"]) == ['S', 'L', 'A', 'É']
