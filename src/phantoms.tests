@@ -1,0 +1,100 @@
+// Compares what a session says about new names with a plain reading of the rules. Who is known is
+// read from the list that `matches` prints.
+import random { Rng }
+import unicode
+import ./display { Display }
+import ./session { Session }
+
+// There are so few words that names often overlap, as Mary Jane and Jane Zoë do.
+const words: List<Text> = ["Mary", "MARY", "Jane", "Zoë", "zoe\u{308}", "Mar", "Mary-Jane"]
+
+fn draw_name(edit rng: Rng) -> Text {
+  List.filled_by(rng.between(1, 3), _ => words[rng.below(words.size)]).join(" ")
+}
+
+// The children in each match.
+fn on_record(edit conversation: Session) -> List<List<Text>> {
+  conversation.respond("matches").filter_map(row => {
+    result = try (try row.strip_prefix("Match ")).cut_text(": ").1
+    score = try result.words().first_where(word => word[0].is_digit())
+    result.replace(" {score} ", ", ").split(',').map(name => "{name.trim()}")
+  })
+}
+
+fn keys_of(typed: [Text]) -> Set<Text> { Set.of(typed.map(name => unicode.name_key(name))) }
+
+// Tries every way to cut the name in two.
+fn is_one_or_more(name: Str, known: Set<Text>) -> Bool {
+  if known.has(unicode.name_key(name)) { return true }
+  for at, byte in name.bytes {
+    if byte == ' ' and is_one_or_more(name[..at], known) and is_one_or_more(name[at + 1..], known) {
+      return true
+    }
+  }
+
+  false
+}
+
+fn expect_true_reply(edit conversation: Session, typed: [Text]) {
+  before = on_record(edit conversation)
+  known = keys_of(before.join([]))
+  unknown = typed.filter(name => not known.has(unicode.name_key(name)))
+  line = "{typed[0]}, {typed[1]} 1-0 {typed[2]}"
+  reply = conversation.respond(line)
+  added = on_record(edit conversation).size - before.size
+
+  if keys_of(typed).size < typed.size {
+    expect reply.size == 1 and reply[0].contains("is listed twice") and added == 0
+  } else if unknown.first_where(name => is_one_or_more(name, known)) is some(name) {
+    expect reply == ["\"{name}\" sounds like more than one child. Put commas between them."]
+    expect added == 0
+  } else {
+    var expected: List<Text> = ["Match {before.size + 1}: {line}"]
+    if not before.is_empty() and not unknown.is_empty() {
+      quoted = unknown.join("\", \"")
+      expected.push("New to the map: \"{quoted}\". If that is a slip, type \"undo\".")
+    }
+
+    expect reply == expected and added == 1
+  }
+}
+
+test "in any conversation, run-together names are refused and other new ones are announced" (
+  seed: Int,
+) {
+  var rng = random.new(seed), conversation = Session(Display {}, 1)
+  for _ in 0..60 {
+    match rng.below(16) {
+      0 => _ = conversation.respond("clear")
+      1 | 2 => _ = conversation.respond("undo")
+      3 | 4 => _ = conversation.respond("remove {rng.between(1, 3)}")
+      else => expect_true_reply(edit conversation, List.filled_by(3, _ => draw_name(edit rng)))
+    }
+  }
+}
+
+test "no result adds a child to a season without naming them, however it's punctuated" (seed: Int) {
+  var rng = random.new(seed), conversation = Session(Display {}, 1)
+  for result in ["Ada Mo 1-0 Ivo", "Ivo 2-2 Jane"] { _ = conversation.respond(result) }
+
+  pool = words + ["Ada", "mo", "Ivo", "Ivo.", ",", "and"]
+  for _ in 0..30 {
+    sides = List.filled_by(2, _ => rng.sample(pool, rng.between(1, 3)).join(" "))
+    known = keys_of(on_record(edit conversation).join([]))
+    reply =
+      conversation.respond("{if rng.chance(0.2) { "match " } else { "" }}{sides.join(" 1-0 ")}")
+    for name in on_record(edit conversation).join([]) {
+      expect known.has(unicode.name_key(name))
+        or (reply.size == 2 and reply[1].contains("\"{name}\""))
+    }
+  }
+}
+
+test "a made-up season announces nobody, and its children are known" {
+  var conversation = Session(Display {}, 1)
+  _ = conversation.respond("Zed 1-0 Yan")
+  expect not conversation.respond("season 7").any(row => row.contains("New to the map"))
+  for typed in [["Ada Mo", "Ivo", "Gus"], ["Ada", "mo", "Ivo"], ["Ada", "Zed Yan", "Yan"]] {
+    expect_true_reply(edit conversation, typed.map(name => "{name}"))
+  }
+}
