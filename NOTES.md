@@ -11,9 +11,6 @@
 - **Which gives way when the ratings and the friend can't both be exact?** Rounding to tenths can
   leave no pair in which each is the best for the other. Here rule 5 holds, and a rating may be about
   0.1 out. Keeping only pairs that settle would often print a much worse explanation.
-- **Should a new name have to be confirmed?** Here anything that reads as a result is recorded. So
-  `Bne`, `Dev.` and the `Ada Ben` of `Ada Ben 3-1 Cy, Dev` each become a new child, and the last
-  then swallows Ada and Ben in lines with no commas. Asking would slow down every real newcomer.
 - **Should a score outrank a command?** Here the command wins, so `Add Ben 1-0 Cy` leaves out a
   child called Add, and `Name Ben 1-0 Cy` renames the friend.
 - **Must a made-up season's giant-killing always get the dotted line?** Here the tool isn't told
@@ -31,6 +28,7 @@
 7. A line that is refused changes nothing, and a slip never ends the session.
 8. An 80-column window cuts no line of an ordinary class. With up to 30 children, the friend and 200
    matches, the track of every map, route and draft fits, however the sides are split.
+9. After the first match, no result adds a child without telling me.
 
 ## Other rules
 - A score may be written `3-1`, `3 - 1` or `3:1`, and goals have to fit in 32 bits.
@@ -39,6 +37,11 @@
 - `V` is an initial, except between a route's two names, or as a small `v` straight after a score.
 - A child can't be listed twice in a match, or share a name with the friend, who is "Somebody"
   until named.
+- Names are never confirmed. New ones aren't listed for the only match on record, as after `clear`,
+  or for a made-up season.
+- A missed comma is the last thing that a result is refused for, and the first such name is quoted.
+  A known name is never refused or split for it. One known name twice over, as in `Jo Jo`, counts as
+  a missed comma, but the friend's name beside a child's doesn't.
 - In a made-up season, a child who would have the friend's name is given another.
 - If a result's first name is also a command, begin it with `match`. In a draft, the name of someone
   who is waiting picks them, even if it is also a command.

@@ -71,6 +71,11 @@ Follow a line downward, and go straight on at each `┼`. The dotted line is the
 | `matches`, `remove 3`, `clear`, `undo` | list and correct the results |
 | `help`, `quit` | see the commands, or leave. Nothing is saved |
 
+A child is *known* while they are in a match on record. After the first match, the reply to a result
+lists any names that weren't known, so that you can `undo` a slip such as `Bne`. A new name that is
+just known names in a row is refused as a missed comma. So once Mary and Jane are known, a new Mary
+Jane has to be written Mary-Jane.
+
 Lines are colored on a terminal unless `NO_COLOR` is set, and `--color on` or `--color off`
 overrides that. `--seed 1` repeats the same luck.
 
@@ -122,7 +127,8 @@ The session:
 - A draft starts with everyone who has played. The sides take turns, your pick joins your side, and
   each player is on one side or still waiting. The matches don't change meanwhile.
 - A line of input that is refused changes nothing, and no command but `quit` or `exit` ends the
-  session. A slip that still reads as a result isn't refused, so check the reply, and `undo` it.
+  session. Most slips that still read as a result aren't refused, so check the reply, and `undo` it.
+- The names in a result that are taken to be new are just those that are in no match on record.
 
 These hold whenever the program answers. That it never crashes or hangs isn't proved.
 
@@ -143,6 +149,8 @@ player twice, or if a sum overflowed. No test has made it do so.
   1,000 drawn seasons, at least 990 settle exactly, and in the rest no rating is more than 0.1 out.
 - That when two sides of equal size keep meeting, and just one result goes the other way, the friend
   is in that match and no other.
+- That the reply lists those new names, in the order typed, and that a missed comma is refused. The
+  tests compare drawn conversations with a plain reading of both rules.
 - Keeping the list of results through `remove`, `clear` and `undo`, finding a player by name, and
   that a draft goes on until nobody is waiting.
 - Reading results, which matches a route calls at, its tallies, the rankings, the announcements, the

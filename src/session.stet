@@ -7,6 +7,7 @@ import ./league { League, Player }
 import ./maps
 import ./names
 import ./network { Network }
+import ./newcomers
 import ./news
 import ./rankings
 import ./reports { Report }
@@ -313,9 +314,16 @@ fn Session.record(edit self, line: Str) -> List<Text> {
     fail Refusal { message: "{@friend_name} is imaginary. List only the children you could see." }
   }
 
+  unknown = newcomers.among(report.players(), @reports)
+  if newcomers.first_run_together(unknown, @reports) is some(name) {
+    fail Refusal { message: "\"{name}\" sounds like more than one child. Put commas between them." }
+  }
+
   @reports.push(report)
   @undo_steps.push(:drop_last_report)
-  ["Match {@reports.size}: {report.summary()}"]
+  var reply: List<Text> = ["Match {@reports.size}: {report.summary()}"]
+  if @reports.size > 1 and not unknown.is_empty() { reply.push(newcomers.announce(unknown)) }
+  reply
 }
 
 fn Session.list_matches(self) -> List<Text> {

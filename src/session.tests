@@ -8,7 +8,8 @@ fn session_after(lines: [Str]) -> Session {
 
 test "matches are recorded, removed and brought back" {
   var session = session_after(["Ada 1-0 Ben"])
-  expect session.say("match Ben Cy 2-2 Ada") == "Match 2: Ben, Cy 2-2 Ada"
+  expect session.respond("match Ben Cy 2-2 Ada")
+    == ["Match 2: Ben, Cy 2-2 Ada", `New to the map: "Cy". If that is a slip, type "undo".`]
   expect session.say("remove 1") == "Struck out: Ada 1-0 Ben"
   expect session.say("MATCHES") == "Match 1: Ben, Cy 2-2 Ada"
   _ = session.say("clear")
@@ -89,7 +90,8 @@ test "other refusals come before the one for a missed comma, and a cleared map k
 test "a child with the initial V keeps it" {
   var session = session_after([])
   expect session.say("Sam V, Ada 3-1 Ben, V") == "Match 1: Sam V, Ada 3-1 Ben, V"
-  expect session.say("Sam, Ada 0-1 Sam V") == "Match 2: Sam, Ada 0-1 Sam V"
+  expect session.respond("Sam, Ada 0-1 Sam V")
+    == ["Match 2: Sam, Ada 0-1 Sam V", `New to the map: "Sam". If that is a slip, type "undo".`]
   expect session.say("route Ada, Sam V").starts_with("The route of Ada and Sam V\n")
 }
 
