@@ -1,21 +1,6 @@
 # Notes
 
 ## Open questions
-- **What is "the prediction"?** Here it is the goal difference, to a tenth of a goal, so 3-1 and 7-5
-  are the same result. The spec leaves the rating method to the builder.
-- **What is an upset?** Here it is a match that the side predicted to lose won or drew, with the
-  prediction out by two goals or more. The friend plays only in upsets, so a favorite who wins by
-  far too many is left unexplained.
-- **Should plain luck be put down to the friend?** Here it is, since the spec has the friend explain
-  the upsets. So nearly any real season gets a dotted line, as README.md's figures show.
-- **Which gives way when the ratings and the friend can't both be exact?** Rounding to tenths can
-  leave no pair in which each is the best for the other. Here rule 5 holds, and a rating may be about
-  0.1 out. Keeping only pairs that settle would often print a much worse explanation.
-- **Should a score outrank a command?** Here the command wins, so `Add Ben 1-0 Cy` leaves out a
-  child called Add, and `Name Ben 1-0 Cy` renames the friend.
-- **Must a made-up season's giant-killing always get the dotted line?** Here the tool isn't told
-  the answer. In about 4 seasons in 100, such as `season 34`, it rates the three smallest highly
-  instead. It could throw such seasons away, but some numbers would then give other seasons.
 - **Should a season outlive the session?** The spec doesn't mention saving, so nothing is saved.
 
 ## Rules that must always hold
@@ -29,6 +14,8 @@
 8. An 80-column window cuts no line of an ordinary class. With up to 30 children, the friend and 200
    matches, the track of every map, route and draft fits, however the sides are split.
 9. After the first match, no result adds a child without telling me.
+10. In a made-up season, the dotted line is with the three smallest when they beat everyone.
+11. The same results give the same ratings and friend, whether they were typed or made up.
 
 ## Other rules
 - A score may be written `3-1`, `3 - 1` or `3:1`, and goals have to fit in 32 bits.
@@ -42,9 +29,13 @@
 - A missed comma is the last thing that a result is refused for, and the first such name is quoted.
   A known name is never refused or split for it. One known name twice over, as in `Jo Jo`, counts as
   a missed comma, but the friend's name beside a child's doesn't.
-- In a made-up season, a child who would have the friend's name is given another.
-- If a result's first name is also a command, begin it with `match`. In a draft, the name of someone
-  who is waiting picks them, even if it is also a command.
+- A number gives the same season whatever the friend is called, except that a child who would have
+  the friend's name is given another.
+- A command outranks a score, so `Add Ben 1-0 Cy` leaves out a child called Add, and
+  `Name Ben 1-0 Cy` renames the friend. Begin such a result with `match`. In a draft, the name of
+  someone who is waiting picks them, even if it is also a command.
+- The prediction is the goal difference, to a tenth of a goal, so 3-1 and 7-5 are the same result.
+- The friend plays only in upsets, so a favorite who wins by far too many is left unexplained.
 - The same matches always give the same answer, but a new one can change what an earlier one meant.
 - When the same sides, give or take a quarter of the children, have had different results, the odd
   one out is the likelier upset, unless the usual winners were outnumbered. On an even record the

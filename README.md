@@ -97,12 +97,17 @@ too, and the tool can't tell the difference. The tests measure this on 200 seaso
 
 | Seasons of 15 matches | Result |
 |-|-|
-| Its own made-up ones, with a friend worth about 8 goals and less than a goal of luck | Exactly the friend's matches, in at least 190 |
+| Its own made-up ones, with a friend worth about 8 goals and less than a goal of luck. No failures are thrown away first | Exactly the friend's matches, in at least 190 |
 | Realistic luck, and no friend | A friend is reported in 190, about twice a season |
 | Realistic luck, and a friend worth 6 goals | 200 of 600 appearances are found, and 332 false ones added |
 
 "Realistic" is ten children shuffled into five a side, with Poisson goals: two a side on average,
 plus the favorites' lead.
+
+`season` does throw failures away. If the tool doesn't put the friend with the three smallest when
+they beat everyone, it draws another season, as it does for 30 of the numbers from 1 to 1,000. So the
+seasons that you see flatter the tool a little. It still isn't told the answer, and typing the same
+results gives the same map.
 
 ### Proved
 The friend, from each match's score and the children's published ratings:
@@ -135,6 +140,9 @@ These hold whenever the program answers. That it never crashes or hangs isn't pr
 ### Checked as it runs
 The program would stop rather than go on if a map had no column for a line, if a draft listed a
 player twice, or if a sum overflowed. No test has made it do so.
+
+Each made-up season is checked for the friend in its giant-killing before it's shown. The tests also
+follow the printed dotted line there, for the numbers from 1 to 1,000.
 
 ### Only tested
 - Turning the grid into text, with its frames, badges, labels and footnotes, and that each line is

@@ -1,6 +1,6 @@
 import ./playground { FewGoals, Lunchtime, class_of, free_for_all, league_of, reports_of }
 import ./reports { Goals, Report }
-import ./season
+import ./season { Season }
 
 test "the friend is found when the three smallest beat everyone" {
   played = league_of([
@@ -77,10 +77,16 @@ test "when the same sides keep meeting, the friend is in the odd result out, whe
   }
 }
 
+// `make_up` throws away the seasons that the tool gets most wrong, which would flatter a measure.
+fn unsifted_season(seed: Int) -> Season {
+  var rng = random.new(seed)
+  season.draw(edit rng, "Somebody")
+}
+
 test "the visits are found just as often when one of them is the first match" {
   var exact = 0
   for seed in 0..200 {
-    var made_up = season.make_up(seed, "Somebody")
+    var made_up = unsifted_season(seed)
     visit = made_up.friend_sides.find_where(side => side is not none) else panic("there is a visit")
     made_up.reports.swap(0, visit)
     made_up.friend_sides.swap(0, visit)
@@ -98,7 +104,7 @@ test "ordinary luck isn't bent into an upset" {
 test "the friend's visits to made-up seasons are nearly always found exactly" {
   var exact = 0
   for seed in 0..200 {
-    made_up = season.make_up(seed, "Somebody")
+    made_up = unsifted_season(seed)
     if analyze(League(made_up.reports)).friend.sides == made_up.friend_sides { exact += 1 }
   }
 
