@@ -105,9 +105,9 @@ too, and the tool can't tell the difference. The tests measure this on 200 seaso
 plus the favorites' lead.
 
 `season` does throw failures away. If the tool doesn't put the friend with the three smallest when
-they beat everyone, it draws another season, as it does for 30 of the numbers from 1 to 1,000. So the
-seasons that you see flatter the tool a little. It still isn't told the answer, and typing the same
-results gives the same map.
+they beat everyone, it draws another season, as it does for 30 of the numbers from 1 to 1,000. So
+the seasons that you see flatter the tool a little. It still isn't told the answer, and typing the
+same results gives the same map.
 
 ### Proved
 The friend, from each match's score and the children's published ratings:
@@ -133,7 +133,8 @@ The session:
   each player is on one side or still waiting. The matches don't change meanwhile.
 - A line of input that is refused changes nothing, and no command but `quit` or `exit` ends the
   session. Most slips that still read as a result aren't refused, so check the reply, and `undo` it.
-- The names in a result that are taken to be new are just those that are in no match on record.
+- After the first match, the reply to a recorded result has a second line just when one of its
+  children is in no earlier match on record.
 
 These hold whenever the program answers. That it never crashes or hangs isn't proved.
 
@@ -157,8 +158,8 @@ follow the printed dotted line there, for the numbers from 1 to 1,000.
   1,000 drawn seasons, at least 990 settle exactly, and in the rest no rating is more than 0.1 out.
 - That when two sides of equal size keep meeting, and just one result goes the other way, the friend
   is in that match and no other.
-- That the reply lists those new names, in the order typed, and that a missed comma is refused. The
-  tests compare drawn conversations with a plain reading of both rules.
+- That a reply's second line lists the new names, in the order typed, and that a missed comma is
+  refused. The tests compare drawn conversations with a plain reading of both rules.
 - Keeping the list of results through `remove`, `clear` and `undo`, finding a player by name, and
   that a draft goes on until nobody is waiting.
 - Reading results, which matches a route calls at, its tallies, the rankings, the announcements, the

@@ -5,7 +5,7 @@ import ./names
 import ./reports { Report }
 
 // A child is known while they are in a match on record.
-spec fn is_known(name: Str, on_record: [Report]) -> Bool {
+pub spec fn is_known(name: Str, on_record: [Report]) -> Bool {
   any report in on_record { is_in(name, report) }
 }
 

@@ -308,6 +308,14 @@ fn Session.names_with_spaces(self) -> List<Text> {
 }
 
 fn Session.record(edit self, line: Str) -> List<Text> {
+  // After the first match, the reply has a second line just when the result adds a child.
+  claim if succeeds {
+    @reports.last() is some(added)
+      and (result.size == 2)
+        == (not (old @reports).is_empty()
+          and any name in added.home + added.away { not newcomers.is_known(name, old @reports) })
+  }
+
   @need_no_picking()
   report = reports.parse(line, @names_with_spaces())
   if report.players().any(name => names.are_same(name, @friend_name)) {
