@@ -1,7 +1,9 @@
 # Notes
 
 ## Open questions
-- **Should a season outlive the session?** The spec doesn't mention saving, so nothing is saved.
+- **Should `name` refuse a child who is only in the fixture?** It goes by the matches on record, as
+  it always has, and leaves the fixture alone. So the friend can take such a name, and the book
+  still opens. `score` then refuses that name as imaginary, unless it's listed after `without`.
 
 ## Rules that must always hold
 1. I can follow every line from top to bottom, through every crossing, even without color.
@@ -10,12 +12,17 @@
 4. The friend appears only where that brings the prediction closer to the real score.
 5. Given the children's ratings, no other strength or appearances would explain the upsets better.
 6. When we pick sides we take turns, nobody is picked twice, and nobody is left out.
-7. A line that is refused changes nothing, and a slip never ends the session.
+7. A line that is refused changes nothing, in the session or the book, and a slip never ends the
+   session.
 8. An 80-column window cuts no line of an ordinary class. With up to 30 children, the friend and 200
    matches, the track of every map, route and draft fits, however the sides are split.
 9. After the first match, no result adds a child without telling me.
 10. In a made-up season, the dotted line is with the three smallest when they beat everyone.
 11. The same results give the same ratings and friend, whether they were typed or made up.
+12. Once I have seen a change's reply, reopening the book gives exactly the same matches, friend and
+    fixture, whatever the names.
+13. If the program is killed while saving, the book is whole, from before or after that change.
+14. Picking the friend is never evidence: a scored fixture gives the same map as typing that result.
 
 ## Other rules
 - A score may be written `3-1`, `3 - 1` or `3:1`, and goals have to fit in 32 bits.
@@ -51,8 +58,23 @@
 - The track's width depends only on the number of lines. Names of up to 16 columns stay beside it in
   a window of 28 columns and two more for each line, which is up to 26 lines in 80 columns.
 - You pick first, and get any odd one out. Each pick redraws the map from the last match on, and
-  `map` draws all of it. The matches can't be changed meanwhile.
+  `map` draws all of it. The matches can't be changed meanwhile, and that is the first thing that
+  `score` or `season` is refused for.
 - The captain takes whoever seems best, with a secret opinion of the friend that changes with each
   draft. The captain's glances warn you, but may be false alarms.
 - The friend turns up tomorrow as often as in the season. Tomorrow's score is imagined, and isn't
   recorded.
+- A draft that is canceled, or leaves a side with no child, leaves any earlier fixture as it was.
+- `clear` drops a fixture even when there are no matches.
+- After `without`, a name with spaces stays whole if it's known or in the fixture. An absentee who
+  is listed twice is refused, once all of them have been found in the fixture.
+- A fixture's children needn't be known. `score` treats them as a typed result would, so it can
+  announce a new name or refuse a missed comma.
+- A command that `undo` could take back is a change, even if it gives the same name or sides again.
+- If a draft's last pick can't be saved, just that pick is refused, and the draft goes on.
+- The book has been changed elsewhere if its bytes aren't the ones last read or saved. Deleting it
+  counts, and so does making one that was missing.
+- If the disk reports a failure once the new book is already in place, the change counts as saved.
+- The book is UTF-8, with or without a byte-order mark, and the first word of a line ignores case.
+  A match with the friend in it is a bad line, and so is a fixture with a name that no result could
+  have, such as `Agent 47 Smith`.
