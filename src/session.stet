@@ -3,6 +3,7 @@ import random
 import unicode
 import ./diagram
 import ./display { Display }
+import ./fixtures { Fixture }
 import ./league { League, Player }
 import ./maps
 import ./names
@@ -23,14 +24,18 @@ pub type Session {
   seed: Int,
   reports: List<Report> = [],
   friend_name: Text = unnamed,
+  fixture: Fixture? = none,
   picking: Tomorrow? = none,
-  undo_steps: List<Undo> = [],
+  undo_steps: List<UndoStep> = [],
   pub readonly is_over: Bool = false,
 }
   // The captain answers each pick at once, so the session never waits on the captain's turn.
   claim if @picking is some(game) { game.draft.turn() != :away }
 
-type Undo = drop_last_report | restore_reports(List<Report>) | restore_name(Text)
+// How to take back one command: do the action, and put back the fixture that there was before it.
+type UndoStep { action: Undo, fixture: Fixture? }
+
+type Undo = keep_reports | drop_last_report | restore_reports(List<Report>) | restore_name(Text)
 
 // A line that can't be obeyed. A command refuses before it changes anything.
 type Refusal { message: Text }
@@ -51,10 +56,11 @@ const help: List<Text> = [
   "news [NUMBER|all]      hear the service announcements",
   "draft                  pick tomorrow's sides against the computer",
   "pick NAME              take a player; just the name will do",
-  "cancel                 give up picking sides",
+  "fixture                see the sides that were picked",
+  "cancel                 give up picking sides, or else drop the fixture",
   "matches                list the results",
   "remove NUMBER          strike out a match",
-  "clear                  strike out every match",
+  "clear                  strike out every match, and the fixture",
   "undo                   take back the last change",
   "quit                   leave; nothing is saved",
 ]
@@ -103,7 +109,8 @@ fn Session.obey(edit self, typed: [u8]) -> List<Text> {
     ("news" | "announcements", _) => @announce(rest)
     ("draft" | "tomorrow" | "pick", none) => @start_picking()
     ("pick", some(name)) => @pick(name)
-    ("cancel", none) => @cancel_picking()
+    ("fixture", none) => [@need_fixture().headline()]
+    ("cancel", none) => @cancel()
     ("matches", none) => @list_matches()
     ("match" | "add", _) => @record(rest else "")
     ("remove", _) => @remove(rest else "")
@@ -141,6 +148,15 @@ fn Session.need_no_picking(self) {
   }
 }
 
+fn Session.need_fixture(self) -> Fixture {
+  @fixture else fail Refusal { message: "No fixture. Type \"draft\" to pick sides." }
+}
+
+// Every change calls this once, before it touches the fixture.
+fn Session.note_change(edit self, take action: Undo) {
+  @undo_steps.push(UndoStep { action, fixture: @fixture })
+}
+
 fn Session.next_seed(edit self) -> Int {
   var rng = random.new(@seed)
   @seed = rng.below(Int.max_value())
@@ -162,7 +178,7 @@ fn Session.make_up_season(edit self, typed: Str?) -> List<Text> {
 
   made_up = season.make_up(number, @friend_name)
   had_matches = not @reports.is_empty()
-  @undo_steps.push(:restore_reports(replace(edit @reports, made_up.reports)))
+  @replace_matches(made_up.reports)
   var reply: List<Text> = [
     "Season {number}: {@reports.size} lunchtimes. "
       + "The three smallest are {names.listed(made_up.smallest)}.",
@@ -173,6 +189,13 @@ fn Session.make_up_season(edit self, typed: Str?) -> List<Text> {
   }
 
   reply
+}
+
+// The fixture goes too, since its sides were picked for the old matches.
+fn Session.replace_matches(edit self, take reported: List<Report>) {
+  earlier = replace(edit @reports, reported)
+  @note_change(:restore_reports(earlier))
+  @fixture = none
 }
 
 fn Session.draw_map(self) -> List<Text> {
@@ -267,12 +290,26 @@ fn Session.pick(edit self, name: Str) -> List<Text> {
   }
 
   reply = game.pick(known, player, @screen)
-  if game.draft.turn() is none { @picking = none }
-  reply
+  if game.draft.turn() is not none { return reply }
+
+  picked = game.fixture(known)
+  @picking = none
+  fixture = picked else return reply
+  @note_change(:keep_reports)
+  @fixture = fixture
+  reply + [fixture.headline(), "Type the real score when you have it, yours first: score 3-1"]
 }
 
-fn Session.cancel_picking(edit self) -> List<Text> {
-  if @picking.take() is none { fail Refusal { message: "There is nothing to cancel." } }
+fn Session.cancel(edit self) -> List<Text> {
+  if @picking is not none {
+    @picking = none
+  } else if @fixture is not none {
+    @note_change(:keep_reports)
+    @fixture = none
+  } else {
+    fail Refusal { message: "There is nothing to cancel." }
+  }
+
   ["Tomorrow is canceled."]
 }
 
@@ -287,7 +324,8 @@ fn Session.name_friend(edit self, typed: Str?) -> List<Text> {
     fail Refusal { message: "{name} is a real child. Choose another name." }
   }
 
-  @undo_steps.push(:restore_name(replace(edit @friend_name, name)))
+  @note_change(:restore_name(@friend_name))
+  @friend_name = name
   ["The dotted line is now the {name} line. Please do not sit on {name}."]
 }
 
@@ -328,7 +366,7 @@ fn Session.record(edit self, line: Str) -> List<Text> {
   }
 
   @reports.push(report)
-  @undo_steps.push(:drop_last_report)
+  @note_change(:drop_last_report)
   var reply: List<Text> = ["Match {@reports.size}: {report.summary()}"]
   if @reports.size > 1 and not unknown.is_empty() { reply.push(newcomers.announce(unknown)) }
   reply
@@ -349,21 +387,23 @@ fn Session.find_match(self, typed: Str) -> Int {
 fn Session.remove(edit self, number: Str) -> List<Text> {
   @need_no_picking()
   at = @find_match(number)
-  @undo_steps.push(:restore_reports(@reports))
+  @note_change(:restore_reports(@reports))
   ["Struck out: {@reports.remove(at).summary()}"]
 }
 
 fn Session.clear(edit self) -> List<Text> {
   @need_no_picking()
-  @need_matches()
-  @undo_steps.push(:restore_reports(replace(edit @reports, [])))
+  if @fixture is none { @need_matches() }
+  @replace_matches([])
   ["All lines are closed. Type \"undo\" to reopen them."]
 }
 
 fn Session.undo(edit self) -> List<Text> {
   @need_no_picking()
   step = @undo_steps.pop() else fail Refusal { message: "There is nothing to undo." }
-  match take step {
+  @fixture = take step.fixture
+  match take step.action {
+    :keep_reports => {}
     :drop_last_report => _ = @reports.pop()
     :restore_reports(earlier) => @reports = earlier
     :restore_name(earlier) => {

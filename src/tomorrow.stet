@@ -4,6 +4,7 @@ import ./captain { Captain }
 import ./diagram { Label, Plan, Stop }
 import ./display { Display }
 import ./draft { Draft }
+import ./fixtures { Fixture }
 import ./layout { Sides }
 import ./league { Player }
 import ./maps
@@ -60,6 +61,18 @@ pub fn Tomorrow.pick(edit self, known: Network, yours: Player, screen: Display) 
   }
 
   reply + if @draft.turn() is none { @kick_off(known, screen) } else { @prompt(known, screen) }
+}
+
+// The children on each side, in the order picked. There's no match to play if a side has none.
+pub fn Tomorrow.fixture(self, known: Network) -> Fixture? {
+  home = visible_names(known, @draft.yours)
+  away = visible_names(known, @draft.theirs)
+  if home.is_empty() or away.is_empty() { return none }
+  Fixture { home, away }
+}
+
+fn visible_names(known: Network, side: [Player]) -> List<Text> {
+  side.filter(player => player != :friend).map(player => known.name(player))
 }
 
 fn Tomorrow.prompt(self, known: Network, screen: Display) -> List<Text> {
