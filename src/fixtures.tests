@@ -1,4 +1,5 @@
 // Follows the fixture through a session, from just what it prints.
+import random
 import ./display { Display }
 import ./session { Session }
 
@@ -80,4 +81,84 @@ test "clear drops a fixture that has outlasted every match" {
   expect conversation.say("clear").starts_with("All lines are closed.")
   expect conversation.say("fixture") == no_fixture
   expect conversation.say("clear").starts_with("No matches yet.")
+}
+
+test "a score records the fixture and drops it, and one undo takes back both" {
+  var conversation = after_draft()
+  expect conversation.say(each("score 3-1", "SCORE 3 - 1", "score 3:1", "score 3–1"))
+    == "Match 2: Dev, Big Sam 3-1 Ada, Cy"
+  expect conversation.say(each("fixture", "score 3-1", "score")) == no_fixture
+  expect conversation.say("undo") == "Undone. 1 match on record."
+  expect conversation.say("fixture") == "Fixture: Dev, Big Sam vs Ada, Cy"
+}
+
+test "absentees are listed as in a result" {
+  var conversation = after_draft()
+  absent = each("Big Sam, Cy", "cy big sam", "Cy and Big Sam", "Cy,BIG SAM,")
+  expect conversation.say("score 0-2 {each("without", "Without")} {absent}")
+    == "Match 2: Dev 0-2 Ada"
+}
+
+test "a faulty score is refused, and changes nothing" {
+  usage = "Give the score, yours first, like this: score 3-1"
+  (line, reply) = each(
+    ("score", usage),
+    ("score 3", usage),
+    ("score 3-1-2", usage),
+    ("score three-one", usage),
+    ("score 3-1 Ada", usage),
+    ("score 3-1 without", usage),
+    ("score without Ada", usage),
+    ("score 4294967296-0", "That is more goals than can be counted."),
+    ("score 3-1 without Ada, zed, Eli", "zed is not in the fixture."),
+    ("score 3-1 without Somebody", "Somebody is not in the fixture."),
+    ("score 3-1 without Ada Cy, Dev", "Ada Cy is not in the fixture."),
+    ("score 3-1 without Ada, ada", "ada is listed twice. One place each, please."),
+    ("score 3-1 without 7", `"7" is not a name. A name starts with a letter.`),
+    ("score 3-1 without Ada Cy", "Each side needs a player, like this: Ada, Ben 3-1 Cy, Dev"),
+  )
+  before = after_draft()
+  var conversation = copy before
+  expect conversation.say(line) == reply and conversation == before
+}
+
+test "a score waits for a draft to end, but the fixture can still be seen" {
+  var conversation = after_draft()
+  _ = conversation.say("draft")
+  expect conversation.say("score 3-1").starts_with("Finish picking sides first")
+  expect conversation.say("fixture") == "Fixture: Dev, Big Sam vs Ada, Cy"
+}
+
+test "a fixture's children who are no longer known are treated as in a typed result" {
+  var conversation = after_draft()
+  for line in ["remove 1", "Big, Sam 1-0 Ada", "name Cy"] { _ = conversation.say(line) }
+  expect conversation.say("score 1-0") == "Cy is imaginary. List only the children you could see."
+  expect conversation.say("score 1-0 without Cy")
+    == `"Big Sam" sounds like more than one child. Put commas between them.`
+  expect conversation.respond("score 1-0 without Cy Big Sam")
+    == ["Match 2: Dev 1-0 Ada", `New to the map: "Dev". If that is a slip, type "undo".`]
+}
+
+test "whoever picks the friend, a scored fixture gives the same map as typing that result" {
+  seed = each(0..8)
+  var rng = random.new(seed), drafted = Session(Display {}, seed), typed = Session(Display {}, 1)
+  _ = typed.say("season {seed}")
+  _ = drafted.say("season {seed}")
+
+  // The sides are read from the replies to the picks, and not from the fixture.
+  var yours = List<Text>(), theirs = List<Text>(), reply = drafted.respond("draft")
+  while reply.first_where(row => row.starts_with("Waiting:")) is some(offers) {
+    waiting = offers.words().filter(word => word[0] is 'A'..='Z')[1..].map(word => "{word}")
+    reply = drafted.respond(waiting[rng.below(waiting.size)])
+    for row in reply {
+      if row.strip_prefix("You pick ") is some(name) { yours.push(name.trim_suffix(".")) }
+      if row.strip_prefix("The captain picks ") is some(name) { theirs.push(name.trim_suffix(".")) }
+    }
+  }
+
+  expect yours.size == 5 and theirs.size == 5 and (yours + theirs).has("Somebody")
+  sides = [yours, theirs].map(side => side.filter(name => name != "Somebody").join(", "))
+  score = "{rng.below(9)}-{rng.below(9)}"
+  expect drafted.say("score {score}") == typed.say("{sides[0]} {score} {sides[1]}")
+  for line in ["matches", "map"] { expect drafted.say(line) == typed.say(line) }
 }

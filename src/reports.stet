@@ -24,7 +24,7 @@ pub fn Report.summary(self) -> Text {
 }
 
 // A score may be spread over several words, as "3 - 1" is.
-fn is_part_of_score(word: Str) -> Bool {
+pub fn is_part_of_score(word: Str) -> Bool {
   word.char_list().all(c => c is '0'..='9' | '-' | '–' | ':')
 }
 
@@ -35,7 +35,7 @@ fn parse_goals(text: Str) -> Goals {
   Goals.of(number) else fail Problem.too_many_goals
 }
 
-fn parse_score(text: Str) -> (Goals, Goals) {
+pub fn parse_score(text: Str) -> (Goals, Goals) {
   score = text.replace("–", "-").replace(":", "-")
   (home, some(away)) = score.cut('-') else fail Problem.bad_score
   (parse_goals(home), parse_goals(away))
@@ -56,12 +56,18 @@ pub fn parse(line: Str, known_names: [Text] = []) -> Report {
   separator = names.separator_of(line)
   home = names.parse_list(words[..start].join(" "), separator, known_names)
   away = names.parse_list(words[end..].join(" "), separator, known_names)
-  if home.is_empty() or away.is_empty() { fail Problem.empty_side }
+  check_sides(home, away)
+  Report { home, home_goals, away_goals, away }
+}
 
+pub fn check_sides(home: [Text], away: [Text]) {
+  if home.is_empty() or away.is_empty() { fail Problem.empty_side }
+  check_listed_once(home + away)
+}
+
+pub fn check_listed_once(listed: [Text]) {
   var seen = Set<Text>()
-  for name in home + away {
+  for name in listed {
     if not seen.add(names.key(name)) { fail Problem.listed_twice(name) }
   }
-
-  Report { home, home_goals, away_goals, away }
 }

@@ -57,6 +57,8 @@ const help: List<Text> = [
   "draft                  pick tomorrow's sides against the computer",
   "pick NAME              take a player; just the name will do",
   "fixture                see the sides that were picked",
+  "score 3-1              record the fixture's real score, yours first",
+  "score 3-1 without Ada  the same, leaving out anyone who was away",
   "cancel                 give up picking sides, or else drop the fixture",
   "matches                list the results",
   "remove NUMBER          strike out a match",
@@ -74,6 +76,7 @@ pub fn Session.respond(edit self, typed: [u8]) -> List<Text> {
     match e {
       Refusal(refusal) => [refusal.message]
       reports.Problem(problem) => [problem.message()]
+      fixtures.Problem(problem) => [problem.message()]
       names.BadName(bad) => [bad.message()]
     }
   }
@@ -110,6 +113,7 @@ fn Session.obey(edit self, typed: [u8]) -> List<Text> {
     ("draft" | "tomorrow" | "pick", none) => @start_picking()
     ("pick", some(name)) => @pick(name)
     ("fixture", none) => [@need_fixture().headline()]
+    ("score", _) => @score(rest else "")
     ("cancel", none) => @cancel()
     ("matches", none) => @list_matches()
     ("match" | "add", _) => @record(rest else "")
@@ -345,17 +349,31 @@ fn Session.names_with_spaces(self) -> List<Text> {
   found.keys()
 }
 
+// After the first match, the reply has a second line just when the result adds a child.
+spec fn tells_of_newcomers(reply: [Text], before: [Report], after: [Report]) -> Bool {
+  after.last() is some(added)
+    and (reply.size == 2)
+      == (not before.is_empty()
+        and any name in added.home + added.away { not newcomers.is_known(name, before) })
+}
+
 fn Session.record(edit self, line: Str) -> List<Text> {
-  // After the first match, the reply has a second line just when the result adds a child.
-  claim if succeeds {
-    @reports.last() is some(added)
-      and (result.size == 2)
-        == (not (old @reports).is_empty()
-          and any name in added.home + added.away { not newcomers.is_known(name, old @reports) })
-  }
+  claim if succeeds { tells_of_newcomers(result, old @reports, @reports) }
 
   @need_no_picking()
-  report = reports.parse(line, @names_with_spaces())
+  @add_report(reports.parse(line, @names_with_spaces()))
+}
+
+fn Session.score(edit self, typed: Str) -> List<Text> {
+  claim if succeeds { tells_of_newcomers(result, old @reports, @reports) }
+
+  @need_no_picking()
+  reply = @add_report(@need_fixture().scored(typed, @names_with_spaces()))
+  @fixture = none
+  reply
+}
+
+fn Session.add_report(edit self, report: Report) -> List<Text> {
   if report.players().any(name => names.are_same(name, @friend_name)) {
     fail Refusal { message: "{@friend_name} is imaginary. List only the children you could see." }
   }
