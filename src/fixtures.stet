@@ -6,10 +6,12 @@ import ./reports { Goals, Report }
 // Yours is the home side.
 pub data Fixture { home: List<Text>, away: List<Text> }
 
-pub type Problem = bad_score | not_in_fixture(Text)
+pub type Problem = bad_sides | number_in_name(Text) | bad_score | not_in_fixture(Text)
 
 pub fn Problem.message(self) -> Text {
   match self {
+    :bad_sides => "Put \"vs\" between the sides, like this: Ada, Cy vs Ben, Dev"
+    :number_in_name(name) => "Part of \"{name}\" would be taken for a score."
     :bad_score => "Give the score, yours first, like this: score 3-1"
     :not_in_fixture(name) => "{name} is not in the fixture."
   }
@@ -20,6 +22,24 @@ pub fn Fixture.players(self) -> List<Text> { @home + @away }
 pub fn Fixture.summary(self) -> Text { "{@home.join(", ")} vs {@away.join(", ")}" }
 
 pub fn Fixture.headline(self) -> Text { "Fixture: {@summary()}" }
+
+// Reads a summary. Spaces don't separate its names.
+pub fn parse(text: Str) -> Fixture {
+  spaced = text.replace(",", " , ")
+  words = unicode.words(spaced)
+  [first, second] =
+    words.split_where(word => word.equals_no_case_ascii("vs")) else fail Problem.bad_sides
+  home = names.parse_list(first.join(" "), :commas)
+  away = names.parse_list(second.join(" "), :commas)
+  reports.check_sides(home, away)
+
+  // It has to be a result one day, where only a comma can keep a number in a name.
+  if (home + away).first_where(name => reports.has_score("{name},")) is some(name) {
+    fail Problem.number_in_name(name)
+  }
+
+  Fixture { home, away }
+}
 
 // Reads "3-1" or "3-1 without Ada, Ben" as this fixture's result. The absentees are listed as in a
 // result, so `known_names` stay whole without a comma, and so do the fixture's own.

@@ -1,6 +1,9 @@
 // Reading, comparing and listing the names that people type.
 import unicode
 
+// What the friend is called until named.
+pub const unnamed = "Somebody"
+
 pub type BadName { name: Text }
 
 pub fn BadName.message(self) -> Text { "\"{@name}\" is not a name. A name starts with a letter." }
@@ -47,6 +50,9 @@ pub fn parse_list(text: Str, separator: Separator, known: [Text] = []) -> List<T
 
   found
 }
+
+// Whether a list that has this in it would read it as a single name.
+pub fn is_one_name(name: Str) -> Bool { parse_list(name, :commas) == [name] }
 
 // The number of words in the longest known name that these words start with, or else 1.
 fn first_name_size(words: [Str], known: [Text]) -> Int {

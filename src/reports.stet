@@ -19,8 +19,28 @@ pub fn Problem.message(self) -> Text {
 
 pub fn Report.players(self) -> List<Text> { @home + @away }
 
+pub fn Report.has_player(self, name: Str) -> Bool {
+  key = names.key(name)
+  @players().any(player => names.key(player) == key)
+}
+
 pub fn Report.summary(self) -> Text {
   "{@home.join(", ")} {@home_goals}-{@away_goals} {@away.join(", ")}"
+}
+
+// A summary that reads back as the same report, whatever the names, if commas separate them.
+pub fn Report.exact_summary(self) -> Text {
+  away = exact_side(@away)
+
+  // Or else a name's "v" would be skipped.
+  versus = if away.cut(' ').0 == "v" { "vs " } else { "" }
+  "{exact_side(@home)} {@home_goals}-{@away_goals} {versus}{away}"
+}
+
+// A name such as "Agent 47" needs a comma after it, to keep it out of the score.
+fn exact_side(side: [Text]) -> Text {
+  listed = side.join(", ")
+  if listed.cut_last(' ').1 is some(word) and is_part_of_score(word) { "{listed}," } else { listed }
 }
 
 // A score may be spread over several words, as "3 - 1" is.
@@ -45,6 +65,10 @@ pub fn parse_score(text: Str) -> (Goals, Goals) {
 pub fn has_score(line: Str) -> Bool { unicode.words(line).any(word => is_part_of_score(word)) }
 
 pub fn parse(line: Str, known_names: [Text] = []) -> Report {
+  parse_separated(line, names.separator_of(line), known_names)
+}
+
+pub fn parse_separated(line: Str, separator: names.Separator, known_names: [Text] = []) -> Report {
   words = unicode.words(line)
   start = words.find_where(word => is_part_of_score(word)) else fail Problem.bad_score
   var end = start
@@ -53,7 +77,6 @@ pub fn parse(line: Str, known_names: [Text] = []) -> Report {
   (home_goals, away_goals) = parse_score(words[start..end].join(" "))
   if words.get(end) == "v" { end += 1 }  // As in "Ada 3-1 v Ben". A capital V is an initial.
 
-  separator = names.separator_of(line)
   home = names.parse_list(words[..start].join(" "), separator, known_names)
   away = names.parse_list(words[end..].join(" "), separator, known_names)
   check_sides(home, away)

@@ -1,12 +1,13 @@
 // The conversation: each typed line gets some lines in reply. It uses no ports.
 import random
 import unicode
+import ./book { Book }
 import ./diagram
 import ./display { Display }
 import ./fixtures { Fixture }
 import ./league { League, Player }
 import ./maps
-import ./names
+import ./names { unnamed }
 import ./network { Network }
 import ./newcomers
 import ./news
@@ -16,7 +17,6 @@ import ./routes
 import ./season
 import ./tomorrow { Tomorrow }
 
-const unnamed = "Somebody"
 const recent_matches = 5
 
 pub type Session {
@@ -68,6 +68,10 @@ const help: List<Text> = [
 ]
 
 pub fn Session.new(screen: Display, seed: Int) -> Session { Session { screen, seed } }
+
+pub fn Session.book(self) -> Book {
+  Book { reports: @reports, friend_name: @friend_name, fixture: @fixture }
+}
 
 pub fn Session.show_on(edit self, screen: Display) { @screen = screen }
 
@@ -320,7 +324,7 @@ fn Session.cancel(edit self) -> List<Text> {
 fn Session.name_friend(edit self, typed: Str?) -> List<Text> {
   words = typed else fail Refusal { message: "Give a name, like this: name Mr Nobody" }
   name = names.parse(words)
-  if names.parse_list(name, :commas) != [name] {
+  if not names.is_one_name(name) {
     fail Refusal { message: "That sounds like a list. Give one name, like this: name Mr Nobody" }
   }
 
@@ -374,7 +378,7 @@ fn Session.score(edit self, typed: Str) -> List<Text> {
 }
 
 fn Session.add_report(edit self, report: Report) -> List<Text> {
-  if report.players().any(name => names.are_same(name, @friend_name)) {
+  if report.has_player(@friend_name) {
     fail Refusal { message: "{@friend_name} is imaginary. List only the children you could see." }
   }
 

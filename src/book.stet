@@ -1,0 +1,103 @@
+// A season as the text of a book, which people also edit by hand. It uses no ports.
+//
+//     friend Mr Nobody
+//     match Ada, Ben 3-1 Cy, Dev
+//     fixture Ada, Cy vs Ben, Dev
+import unicode
+import ./fixtures { Fixture }
+import ./names { unnamed }
+import ./reports { Report }
+
+const byte_order_mark = "\u{feff}"
+
+// All that outlives a session.
+pub data Book { reports: List<Report> = [], friend_name: Text = unnamed, fixture: Fixture? = none }
+
+pub data BadLine { number: Int, reason: Text }
+
+type Entry = blank | friend(Text) | report(Report) | fixture(Fixture)
+
+type Fault { reason: Text }
+
+pub fn Book.text(self) -> Text {
+  var text = ""
+  if @friend_name != unnamed { text.add("friend {@friend_name}\n") }
+  for report in @reports { text.add("match {report.exact_summary()}\n") }
+  if @fixture is some(fixture) { text.add("fixture {fixture.summary()}\n") }
+  text
+}
+
+pub fn parse(contents: [u8]) -> Book fails BadLine {
+  var book = Book {}, friend_line: Int? = none, match_lines = List<Int>()
+  unmarked = contents.strip_prefix(byte_order_mark) else contents
+  for at, line in unmarked.split('\n').list() {
+    number = at + 1
+    match take parse_line(line, number) {
+      :blank => {}
+      :friend(name) => {
+        if friend_line is not none {
+          fail BadLine { number, reason: "The friend is named twice." }
+        }
+
+        book.friend_name = name
+        friend_line = number
+      }
+      :report(report) => {
+        book.reports.push(report)
+        match_lines.push(number)
+      }
+      :fixture(fixture) => {
+        if book.fixture is not none { fail BadLine { number, reason: "This is a second fixture." } }
+        book.fixture = fixture
+      }
+    }
+  }
+
+  // The friend may be named after the matches. The fixture isn't checked, since `name` can give the
+  // friend the name of a child who is only there.
+  if book.reports.find_where(report => report.has_player(book.friend_name)) is some(at) {
+    named = if friend_line is some(number) { " (see line {number})" } else { "" }
+    reason = "{book.friend_name} is the imaginary friend{named}, and can't be listed in a match."
+    fail BadLine { number: match_lines[at], reason }
+  }
+
+  book
+}
+
+fn parse_line(line: [u8], number: Int) -> Entry fails BadLine {
+  parse_entry(line) catch e {
+    reason = match e {
+      Fault(fault) => fault.reason
+      reports.Problem(problem) => problem.message()
+      fixtures.Problem(problem) => problem.message()
+      names.BadName(bad) => bad.message()
+    }
+
+    fail BadLine { number, reason }
+  }
+}
+
+fn parse_entry(bytes: [u8]) -> Entry {
+  text = bytes.utf8() else fail Fault { reason: "This is not UTF-8 text." }
+  line = unicode.words(text).join(" ")
+  if line.char_list().any(c => c.is_unsafe_to_print()) {
+    fail Fault { reason: "This has control characters in it." }
+  }
+
+  (word, rest) = line.cut(' ')
+  match word.lower_ascii()[..] {
+    "" => :blank
+    "friend" => :friend(parse_friend(rest else ""))
+    "match" => :report(reports.parse_separated(rest else "", :commas))
+    "fixture" => :fixture(fixtures.parse(rest else ""))
+    else => fail Fault { reason: "Start each line with \"match\", \"friend\" or \"fixture\"." }
+  }
+}
+
+fn parse_friend(name: Str) -> Text {
+  if not names.is_one_name(name) {
+    fail Fault { reason: "Give one name, like this: friend Mr Nobody" }
+  }
+
+  name
+}

@@ -1,0 +1,143 @@
+import random { Rng }
+import ./display { Display }
+import ./session { Session }
+
+test "a book is written with the friend first and the fixture last" {
+  text = "friend Mr Nobody\nmatch Ada, Ben 3-1 Cy, Dev\nfixture Ada, Cy vs Ben, Dev\n"
+  expect parse(text).text() == text
+  expect parse("") == Book {} and Book {}.text() == ""
+}
+
+test "lines come in any order and from any editor, and spaces don't separate names" {
+  text = "match Mary, Jane 2-2 Add\r\n\r\n fixture Mary Jane, Big Sam VS Mary and Zed\r\n"
+    + "Match\tMary  Jane 1:0 Big Sam\r\nfriend Boo"
+  expect parse(each("", "\u{feff}") + text) == Book {
+    reports: [
+      Report { home: ["Mary", "Jane"], home_goals: 2, away_goals: 2, away: ["Add"] },
+      Report { home: ["Mary Jane"], home_goals: 1, away_goals: 0, away: ["Big Sam"] },
+    ],
+    friend_name: "Boo",
+    fixture: Fixture { home: ["Mary Jane", "Big Sam"], away: ["Mary", "Zed"] },
+  }
+}
+
+test "a bad line is reported by its number" {
+  line = each(
+    "match Ada, Ben 2-0 Cy, ada",
+    "match Ada 1-0",
+    "match Ada 4294967296-0 Ben",
+    "match Ada, 7 1-0 Ben",
+    "match Ada 1-0 somebody",
+    "match A\u{1b}[2J 1-0 Ben",
+    "match",
+    "Ada 1-0 Ben",
+    "friend",
+    "friend 7",
+    "friend Salt and Pepper",
+    "fixture",
+    "fixture Ada, Ben",
+    "fixture Ada vs",
+    "fixture Ada vs Ben vs Cy",
+    "fixture Ada vs ada",
+    "fixture Agent 47 Smith vs Ada",
+  )
+  expect parse("match Ada 1-0 Ben\n\n{line}\nmatch Cy 1-0 Ben\n") fails BadLine { number: 3, .. }
+}
+
+expect parse(concat(["\nfriend Bo", [0xff]])) fails BadLine { number: 2, .. }
+expect parse("friend Somebody\nfriend Boo") fails BadLine { number: 2, .. }
+expect parse("fixture Ada vs Ben\nfixture Ada vs Ben") fails BadLine { number: 2, .. }
+
+test "matches are checked against the friend's name, wherever it's given" {
+  expect parse("match Somebody 1-0 Ada\nfriend Boo").reports.size == 1
+  expect parse("\nmatch boo 1-0 Ada\nfriend Boo") fails BadLine {
+    number: 2,
+    reason: "Boo is the imaginary friend (see line 3), and can't be listed in a match.",
+  }
+}
+
+test "a name that could be taken for part of the score is set apart from it" {
+  for line in [
+    "match Ada, Agent 47, 3-1 Sam -,\n",
+    "match Agent 47, Ada 3-1 Sam 1-0, Ben\n",
+    "match Ada 3-1 vs v\n",
+    "match Ada 3-1 vs v Smith, Ben\n",
+  ] {
+    expect parse(line).text() == line
+  }
+
+  expect parse("match Agent 47, 3-1 vs v").reports[0].players() == ["Agent 47", "v"]
+}
+
+test "a friend who took the name of a child in the fixture doesn't spoil the book" {
+  var conversation = Session(Display {}, 1)
+  for line in ["Ada 1-0 Ben", "draft", "Ben", "remove 1", "name Ada"] {
+    _ = conversation.respond(line)
+  }
+
+  expect conversation.book().text() == "friend Ada\nfixture Ben vs Ada\n"
+  expect parse(conversation.book().text()) == conversation.book()
+}
+
+const first_words = "v v V Ada ada Sam Somebody match friend fixture without vs. zoe\u{308} 小明"
+const later_words = "v 47 - 1-0 3: – Sam vs and , \u{feff} \u{301} \" \\ #"
+
+fn draw_word(edit rng: Rng, words: Str) -> Text {
+  rng.choice(words.words().list()) else panic("there are words")
+}
+
+fn draw_name(edit rng: Rng) -> Text {
+  first = draw_word(edit rng, first_words)
+  [first, List.filled_by(rng.below(3), _ => draw_word(edit rng, later_words)).join(" ")].join(" ")
+    .trim()
+}
+
+fn draw_side(edit rng: Rng) -> Text {
+  listed = List.filled_by(rng.between(1, 2), _ => draw_name(edit rng)).join(",")
+  if rng.chance(0.7) { ",{listed}," } else { listed }
+}
+
+fn draw_lines(edit rng: Rng, now: Book) -> List<Text> {
+  children = now.reports.flat_map(report => report.players())
+  match rng.below(12) {
+    0 => ["name {draw_name(edit rng)}"]
+    1 => [draw_word(edit rng, "undo clear cancel")]
+    2 => ["remove 1"]
+    3 | 4 => ["draft"] + rng.sample(children, children.size).map(name => "pick {name}")
+    5 => ["score 2-1"]
+    6 => ["score 2-1 without {rng.choice(children) else "Ada"},"]
+    else => ["match {draw_side(edit rng)} 1-0 {draw_side(edit rng)}"]
+  }
+}
+
+test "whatever is typed, and whatever the names, the book reads back the same" {
+  var rng = random.new(each(0..150)), conversation = Session(Display {}, 1)
+  for _ in 0..14 {
+    for line in draw_lines(edit rng, conversation.book()) {
+      _ = conversation.respond(line)
+      expect parse(conversation.book().text()) == conversation.book()
+    }
+  }
+}
+
+test "any hand-written book that opens reads back the same, and so does its scored fixture" {
+  var rng = random.new(1), opened = 0
+  for _ in 0..5000 {
+    text = "friend {draw_name(edit rng)}\nfixture {draw_side(edit rng)} vs {draw_side(edit rng)}"
+    var book = parse(text) catch _ { continue }
+    expect parse(book.text()) == book
+    report = (book.fixture else panic("it has one")).scored("1-0", [])
+    if report.has_player(book.friend_name) { continue }
+    book.reports.push(report)
+    expect parse(book.text()) == book
+    opened += 1
+  }
+
+  expect opened > 500
+}
+
+test "no bytes crash the reader" (start: List<u8>, rest: List<u8>) {
+  _ = parse(concat([start, each("", "\nmatch ", "\nfriend ", "\nfixture "), rest])) catch _ {
+    return
+  }
+}
