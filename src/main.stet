@@ -1,7 +1,10 @@
 // Reads lines from standard input, and prints the session's replies.
 import cli
 import io
+import system
 import terminal
+import ./book
+import ./book_file { BookFile }
 import ./display { Display }
 import ./session { Session }
 
@@ -10,6 +13,7 @@ const program = "invisible-line"
 // Charts playground matches as a transit map, and finds the imaginary friend behind the upsets.
 // Type "help" once it has started.
 data Options {
+  book: cli.File?,      // keep the season in this text file
   color: When = :auto,  // whether to color the lines
   seed: Int?,           // repeat the same luck
 }
@@ -38,20 +42,40 @@ fn print_reply(lines: [Text]) {
   Console.print("")
 }
 
-fn converse(take conversation: Session, color: When) {
+fn converse(take conversation: Session, take file: BookFile?, color: When) {
   var input = io.stdin()
-  print_reply(session.welcome)
+  print_reply(conversation.welcome())
   while not conversation.is_over {
     line = input.read_line() else return
     conversation.show_on(find_display(color))  // The window may have been resized.
-    print_reply(conversation.respond(line))
+    print_reply(
+      if edit file is some(kept) {
+        kept.respond(edit conversation, line)
+      } else {
+        conversation.respond(line)
+      }
+    )
   }
+}
+
+fn run(options: Options) {
+  screen = find_display(options.color)
+  seed = options.seed else Random.below(Int.max_value())
+  named = options.book else return converse(Session(screen, seed), none, options.color)
+  file = BookFile.open(named.path())
+  converse(Session.from_book(screen, seed, file.book()), file, options.color)
 }
 
 fn main() -> u8 {
   options = cli.read<Options>(program) catch e { return cli.report(e) }
-  conversation =
-    Session(find_display(options.color), options.seed else Random.below(Int.max_value()))
-  converse(conversation, options.color) catch e { return io.report(2, "{program}: {e}") }
+  run(options) catch e {
+    reason = match e {
+      io.Error(error) => error.unquoted()
+      book.BadLine(bad) => "line {bad.number} of the book: {bad.reason}"
+    }
+
+    return io.report(2, system.unquoted_line("{program}: {reason}"))
+  }
+
   0
 }

@@ -22,6 +22,7 @@ const recent_matches = 5
 pub type Session {
   screen: Display,
   seed: Int,
+  has_book: Bool = false,
   reports: List<Report> = [],
   friend_name: Text = unnamed,
   fixture: Fixture? = none,
@@ -35,12 +36,17 @@ pub type Session {
 // How to take back one command: do the action, and put back the fixture that there was before it.
 type UndoStep { action: Undo, fixture: Fixture? }
 
-type Undo = keep_reports | drop_last_report | restore_reports(List<Report>) | restore_name(Text)
+// Earlier reports are shared, since a session with a book is copied for each line.
+type Undo =
+  | keep_reports
+  | drop_last_report
+  | restore_reports(Frozen<List<Report>>)
+  | restore_name(Text)
 
 // A line that can't be obeyed. A command refuses before it changes anything.
 type Refusal { message: Text }
 
-pub const welcome: List<Text> = [
+const greeting: List<Text> = [
   "THE INVISIBLE PLAYER'S LINE",
   "Type a result, such as: Ada, Ben 3-1 Cy, Dev",
   "Or type \"season\" to have one made up, or \"help\" for the commands.",
@@ -64,14 +70,39 @@ const help: List<Text> = [
   "remove NUMBER          strike out a match",
   "clear                  strike out every match, and the fixture",
   "undo                   take back the last change",
-  "quit                   leave; nothing is saved",
+  "quit                   leave",
+  "Start with --book term.txt to save every change in that file, which you can",
+  "also edit by hand. Without a book, nothing is saved.",
 ]
 
 pub fn Session.new(screen: Display, seed: Int) -> Session { Session { screen, seed } }
 
+pub fn Session.from_book(screen: Display, seed: Int, take opened: Book) -> Session {
+  Session {
+    screen,
+    seed,
+    has_book: true,
+    reports: opened.reports,
+    friend_name: opened.friend_name,
+    fixture: opened.fixture,
+  }
+}
+
 pub fn Session.book(self) -> Book {
   Book { reports: @reports, friend_name: @friend_name, fixture: @fixture }
 }
+
+// The number of changes that stand. Each change adds one, and `undo` takes one away.
+pub fn Session.change_count(self) -> Int { @undo_steps.size }
+
+pub fn Session.welcome(self) -> List<Text> {
+  var reply = greeting
+  if @has_book { reply.push("Book: {@match_count()} on record.") }
+  if @fixture is some(fixture) { reply.push(fixture.headline()) }
+  reply
+}
+
+fn Session.match_count(self) -> Text { @reports.size.with_noun("match", "matches") }
 
 pub fn Session.show_on(edit self, screen: Display) { @screen = screen }
 
@@ -178,6 +209,10 @@ fn Session.network(self) -> Network {
 
 fn Session.make_up_season(edit self, typed: Str?) -> List<Text> {
   @need_no_picking()
+  if @has_book and not @reports.is_empty() {
+    fail Refusal { message: "A made-up season would replace the book. Type \"clear\" first." }
+  }
+
   number = match typed {
     some(digits) => digits.to_int()
       else fail Refusal { message: "Type \"season\" or \"season 7\"." }
@@ -202,7 +237,7 @@ fn Session.make_up_season(edit self, typed: Str?) -> List<Text> {
 // The fixture goes too, since its sides were picked for the old matches.
 fn Session.replace_matches(edit self, take reported: List<Report>) {
   earlier = replace(edit @reports, reported)
-  @note_change(:restore_reports(earlier))
+  @note_change(:restore_reports(Frozen.of(earlier)))
   @fixture = none
 }
 
@@ -409,7 +444,7 @@ fn Session.find_match(self, typed: Str) -> Int {
 fn Session.remove(edit self, number: Str) -> List<Text> {
   @need_no_picking()
   at = @find_match(number)
-  @note_change(:restore_reports(@reports))
+  @note_change(:restore_reports(Frozen.of(@reports)))
   ["Struck out: {@reports.remove(at).summary()}"]
 }
 
@@ -427,12 +462,12 @@ fn Session.undo(edit self) -> List<Text> {
   match take step.action {
     :keep_reports => {}
     :drop_last_report => _ = @reports.pop()
-    :restore_reports(earlier) => @reports = earlier
+    :restore_reports(earlier) => @reports = earlier.into_owned()
     :restore_name(earlier) => {
       @friend_name = earlier
       return ["Undone. The friend is {@friend_name} again."]
     }
   }
 
-  ["Undone. {@reports.size.with_noun("match", "matches")} on record."]
+  ["Undone. {@match_count()} on record."]
 }

@@ -1,0 +1,145 @@
+// Runs the real main with a book, on a simulated machine.
+import server/scenarios { read_file, run_command, write_file }
+import ./main
+
+const not_written = "The book could not be written. Nothing has changed."
+const no_fixture = `No fixture. Type "draft" to pick sides.`
+
+fn with_tool(scene: fn()) { scenarios.run(main.main, autostart: false, scene) }
+
+// Runs a whole session, and returns what it printed after the three lines of its greeting. Replies
+// end with a blank line.
+fn session_with(lines: [Str], path: Str = "term.txt") -> List<Text> {
+  run = run_command("--book {path} --seed 1", input: lines.join("\n"))
+  expect run.exit_code == 0 and run.stderr == ""
+  run.stdout.lines()[3..].join("\n").trim_end().split_text("\n\n").map(reply => "{reply}")
+}
+
+test "a season is kept from one lunchtime to the next" with scenarios {
+  with_tool(() => {
+    _ = session_with([
+      "Ada, Ben 0-6 Cy, Dev",
+      "Ada Ben 0-5 Cy Dev",
+      "Ada, Bne 4-1 Cy, Dev",
+      "undo",
+      "Ada, Ben 4-1 Cy, Dev",
+      "name Mr Nobody",
+    ])
+
+    picking = session_with(["undo", "season 7", "fixture", "draft", "Mr Nobody", "Dev", "Ben"])
+    expect picking[..4] == [
+      "Book: 3 matches on record.",
+      "There is nothing to undo.",
+      `A made-up season would replace the book. Type "clear" first.`,
+      no_fixture,
+    ]
+    expect picking[picking.size - 1].lines()[2..] == [
+      "You 1-1 Captain. A draw.",
+      "Fixture: Dev, Ben vs Cy, Ada",
+      "Type the real score when you have it, yours first: score 3-1",
+    ]
+
+    scoring = "score 2-1|score 2-1|undo|fixture|clear|fixture|undo|remove 1|score 0:3 without ben"
+    expect session_with(scoring.split('|').list()) == [
+      "Book: 3 matches on record.\nFixture: Dev, Ben vs Cy, Ada",
+      "Match 4: Dev, Ben 2-1 Cy, Ada",
+      no_fixture,
+      "Undone. 3 matches on record.",
+      "Fixture: Dev, Ben vs Cy, Ada",
+      `All lines are closed. Type "undo" to reopen them.`,
+      no_fixture,
+      "Undone. 3 matches on record.",
+      "Struck out: Ada, Ben 0-6 Cy, Dev",
+      "Match 3: Dev 0-3 Cy, Ada",
+    ]
+
+    expect session_with(["matches", "Ada, Mr Nobody 1-0 Cy"]) == [
+      "Book: 3 matches on record.",
+      "Match 1: Ada, Ben 0-5 Cy, Dev\nMatch 2: Ada, Ben 4-1 Cy, Dev\nMatch 3: Dev 0-3 Cy, Ada",
+      "Mr Nobody is imaginary. List only the children you could see.",
+    ]
+  })
+}
+
+const by_hand = "match Mary, Jane 2-2 Add\r\n\r\nfixture Mary Jane, Big Sam vs Mary, Zed\r\n"
+  + "match Mary Jane 1-0 Big Sam\r\nfriend Boo"
+
+test "a book that was written by hand opens, and its fixture can be scored" with scenarios {
+  with_tool(() => {
+    write_file("term.txt", by_hand)
+    expect session_with([
+      "matches",
+      "score",
+      "score 3-1 Jane",
+      "score 3-1 without Mary, jane, Eli",
+      "score 3-1 without Mary, Zed",
+      "score 3 - 1 without Big Sam",
+    ])
+      == [
+        "Book: 2 matches on record.\nFixture: Mary Jane, Big Sam vs Mary, Zed",
+        "Match 1: Mary, Jane 2-2 Add\nMatch 2: Mary Jane 1-0 Big Sam",
+        "Give the score, yours first, like this: score 3-1",
+        "Give the score, yours first, like this: score 3-1",
+        "jane is not in the fixture.",
+        "Each side needs a player, like this: Ada, Ben 3-1 Cy, Dev",
+        "Match 3: Mary Jane 3-1 Mary, Zed\nNew to the map: \"Zed\". If that is a slip, type \"undo\".",
+      ]
+  })
+}
+
+test "only a change writes the book" with scenarios {
+  with_tool(() => {
+    lines = "matches|map|fixture|help|season|undo|remove 9|nonsense|draft|Mary|cancel|draft|quit"
+    _ = session_with(lines.split('|').filter(line => line != "season"))
+    expect read_file("term.txt") is none
+    write_file("term.txt", by_hand)
+    _ = session_with(lines.split('|').list())
+    expect read_file("term.txt") == by_hand
+    expect session_with(["Jane"])[1].starts_with("No such service.")  // The draft is forgotten.
+  })
+}
+
+test "a change that alters nothing still makes the book" with scenarios {
+  with_tool(() => {
+    expect session_with(["name Somebody"])[0] == "Book: 0 matches on record."
+    expect read_file("term.txt") == ""
+  })
+}
+
+test "a made-up season is saved in a book that has been cleared" with scenarios {
+  with_tool(() => {
+    _ = session_with(["Ada 1-0 Ben"])
+    expect session_with(["clear", "season 7"])[0] == "Book: 1 match on record."
+    expect session_with([]) == ["Book: 15 matches on record."]
+  })
+}
+
+test "a bad line stops the program before the welcome, and the book is untouched" with scenarios {
+  with_tool(() => {
+    text = "match Ada, Ben 3-1 Cy, Dev\n\nmatch Ada, Ben 2-0 Cy, ada\n"
+    write_file("term.txt", text)
+    run = run_command("--book term.txt", input: "Ada 1-0 Ben\n")
+    expect run.exit_code == 2 and run.stdout == "" and read_file("term.txt") == text
+    expect run.stderr
+      == "invisible-line: line 3 of the book: ada is listed twice. One place each, please.\n"
+  })
+}
+
+test "a book that can't be read isn't taken for an empty one" with scenarios {
+  with_tool(() => {
+    write_file("term/autumn.txt", by_hand)
+    run = run_command("--book term", input: "Ada 1-0 Ben\n")
+    expect run.exit_code == 2 and run.stdout == "" and run.stderr.contains("folder")
+  })
+}
+
+test "no folder is made for a book" with scenarios {
+  with_tool(() => {
+    expect session_with(["Ada 1-0 Ben", "matches", "undo"], "nowhere/term.txt") == [
+      "Book: 0 matches on record.",
+      not_written,
+      `No matches yet. Type "season", or a result: Ada, Ben 3-1 Cy, Dev`,
+      "There is nothing to undo.",
+    ]
+  })
+}
