@@ -39,8 +39,14 @@ fn BookFile.save(edit self, changed: Book) fails Unsaved {
     if found != @seen { fail Unsaved.changed_elsewhere }
     copy contents
   }) catch io.Error(_) {
-    fail Unsaved.not_written
+    // The last sync can fail with the new book already in place, and then something has changed.
+    if not @holds(contents) { fail Unsaved.not_written }
   }
 
   @seen = contents
+}
+
+fn BookFile.holds(self, contents: [u8]) -> Bool {
+  found = io.read(@path) catch _ { return false }
+  found == contents
 }

@@ -1,8 +1,13 @@
 // Runs the real main with a book, on a simulated machine.
-import server/scenarios { read_file, run_command, write_file }
+import server/scenarios {
+  HostProcess, becomes_true, check_all_or_nothing, check_concurrent, main_host, read_file,
+  run_command, start_command, write_file,
+}
+import sim
 import ./main
 
 const not_written = "The book could not be written. Nothing has changed."
+const changed_elsewhere = "The book was changed elsewhere. Quit and open it again."
 const no_fixture = `No fixture. Type "draft" to pick sides.`
 
 fn with_tool(scene: fn()) { scenarios.run(main.main, autostart: false, scene) }
@@ -141,5 +146,155 @@ test "no folder is made for a book" with scenarios {
       `No matches yet. Type "season", or a result: Ada, Ben 3-1 Cy, Dev`,
       "There is nothing to undo.",
     ]
+  })
+}
+
+fn open_window() -> HostProcess {
+  window = start_command("--book term.txt --seed 1 --color off", has_terminal: true)
+  expect becomes_true(1s, () => window.stdout().contains("on record."))
+  window
+}
+
+// Types one line, and returns all that is printed for it.
+fn ask(window: HostProcess, line: Str) -> Text {
+  start = window.stdout().size
+  window.type_text("{line}\r")
+  expect becomes_true(1s, () => window.stdout()[start..].replace("\r", "").ends_with("\n\n"))
+  window.stdout()[start..].replace("\r", "").trim_prefix("{line}\n").trim_end()
+}
+
+fn fill_disk(is_full: Bool) {
+  main_host().edit_disk(disk => {
+    disk.free_bytes = if is_full { 0 } else { 1_000_000 }
+  })
+}
+
+const small_book = "match Ada 1-0 Ben\nfixture Ada vs Ben\n"
+
+// Each kind of change, after the lines that lead up to it.
+fn each_change() -> (Str, Str) {
+  each(
+    ("name Boo", "Ada 2-2 Cy"),
+    ("name Boo", "name Mr Nobody"),
+    ("name Boo", "score 3-1"),
+    ("name Boo", "cancel"),
+    ("name Boo", "remove 1"),
+    ("name Boo", "clear"),
+    ("name Boo", "undo"),
+    ("clear", "season"),
+    ("draft", "Ben"),
+  )
+}
+
+test "after a full disk refuses a change, all goes on as if it had never been typed"
+    with scenarios {
+  (setup, change) = each_change()
+  endings = [false, true].map(is_refused_first => {
+    var seen = List<Text?>()
+    with_tool(() => {
+      write_file("term.txt", small_book)
+      window = open_window()
+      _ = ask(window, setup)
+      before = read_file("term.txt")
+      if is_refused_first {
+        fill_disk(true)
+        expect ask(window, change) == not_written and read_file("term.txt") == before
+        fill_disk(false)
+      }
+
+      for line in [change, "matches", "fixture", "undo", "undo", "undo"] {
+        seen.push(ask(window, line))
+        seen.push(read_file("term.txt"))
+      }
+
+      expect seen[1] != before
+    })
+
+    seen
+  })
+
+  expect endings[0] == endings[1]
+}
+
+test "no change overwrites an edit" with scenarios {
+  (setup, change) = each_change()
+  with_tool(() => {
+    write_file("term.txt", small_book)
+    window = open_window()
+    _ = ask(window, setup)
+    edited = (read_file("term.txt") else panic("there is a book")) + "\n"
+    write_file("term.txt", edited)
+    for _ in 0..2 { expect ask(window, change) == changed_elsewhere }
+    expect read_file("term.txt") == edited
+  })
+}
+
+test "a book that has been deleted isn't made again" with scenarios {
+  with_tool(() => {
+    write_file("term.txt", small_book)
+    window = open_window()
+    main_host().edit_disk(disk => disk.files.retain((path, _) => not path.ends_with("term.txt")))
+    expect ask(window, "clear") == changed_elsewhere and read_file("term.txt") is none
+  })
+}
+
+test "the second window to make a change is refused, and can still look" with scenarios {
+  with_tool(() => {
+    first = open_window()
+    second = open_window()
+    expect ask(first, "Ada 1-0 Ben") == "Match 1: Ada 1-0 Ben"
+    expect ask(second, each("Cy 1-0 Dev", "Ada 1-0 Ben")) == changed_elsewhere
+    expect ask(second, "matches").starts_with("No matches yet.")
+    expect ask(first, "Ada 2-0 Ben") == "Match 2: Ada 2-0 Ben"
+  })
+}
+
+test "when two windows save at once, the book has just the results that were accepted"
+    with scenarios {
+  with_tool(() => {
+    if each(false, true) { write_file("term.txt", small_book) }
+    operation = each(1..=40)
+    (first, second) = sim.pause_at_file_operation(
+      operation,
+      1s,
+      () => session_with(["Ada 7-0 Ben"])[1],
+      _ => session_with(["Ada 8-0 Ben"])[1],
+    )
+
+    if operation == 40 { expect second is none }  // So no operation was left out.
+    saved = read_file("term.txt") else panic("one of them saved")
+    for (reply, score) in [(first, "7-0"), (second else changed_elsewhere, "8-0")] {
+      expect reply.contains(score) == saved.contains(score)
+      expect reply.contains(score) or reply == changed_elsewhere
+    }
+  })
+}
+
+test "whichever step of a save fails, the reply says whether the book changed" with scenarios {
+  with_tool(() => {
+    if each(false, true) { write_file("term.txt", small_book) }
+    before = read_file("term.txt")
+    window = open_window()
+    step = each(0..20)
+    main_host().edit_disk(disk => { disk.failing_changes = [step] })
+    reply = ask(window, "name Boo")
+    if reply == not_written {
+      expect read_file("term.txt") == before and step < 19
+    } else {
+      expect reply.contains("the Boo line")
+      expect read_file("term.txt") == "friend Boo\n" + (before else "")
+    }
+
+    // Its own failed save is never mistaken for somebody else's edit.
+    main_host().edit_disk(disk => { disk.failing_changes = [] })
+    expect ask(window, "name Pip").contains("the Pip line")
+  })
+}
+
+// A failing disk has its own test above, since a refused change still ends with exit status 0.
+test "a kill or a power cut leaves the book whole" with scenarios {
+  with_tool(() => {
+    if each(false, true) { write_file("term.txt", small_book) }
+    check_all_or_nothing("--book term.txt", input: "name Boo\n", except: [:error])
   })
 }
