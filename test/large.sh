@@ -19,3 +19,10 @@ grep -q 'Match 400, ' out
 grep -q 'of 401 matches' out
 grep -q 'As rivals: Kid1 won' out
 grep -q 'The captain picks' out
+
+# The same session with a book gives the same replies, and reopening the book gives the same map.
+"$PROGRAM" --seed 1 < in > plain
+"$PROGRAM" --seed 1 --book term.txt < in | sed '/^Book: 0 matches/d' | diff - plain
+{ grep '^Kid.*-' in; echo map; } | "$PROGRAM" | sed '1,/^Match 401:/d' > typed
+echo map | "$PROGRAM" --book term.txt | sed '1,/^Book: 401 matches/d' | diff - typed
+grep -q 'of 401 matches' typed
