@@ -23,6 +23,19 @@ pub fn BookFile.book(self) -> Book fails book.BadLine { book.parse(@seen else []
 
 // Tries the line on a copy of the session, which is kept only once any change has been saved.
 pub fn BookFile.respond(edit self, edit conversation: Session, typed: [u8]) -> List<Text> {
+  // A change to the matches, the friend or the fixture is kept only if just that has been saved.
+  claim if conversation.book() != (old conversation).book() {
+    any BookFile.save(_, saved) returned _ { saved == conversation.book() }
+  }
+
+  // If a save is refused, the session is as it was.
+  claim if BookFile.save failed _ { identical(conversation, old conversation) }
+
+  // Only a change writes the book.
+  claim if BookFile.save returned _ {
+    conversation.change_count() != (old conversation).change_count()
+  }
+
   var next = copy conversation
   reply = next.respond(typed)
   if next.change_count() != conversation.change_count() {

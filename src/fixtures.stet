@@ -44,6 +44,12 @@ pub fn parse(text: Str) -> Fixture {
 // Reads "3-1" or "3-1 without Ada, Ben" as this fixture's result. The absentees are listed as in a
 // result, so `known_names` stay whole without a comma, and so do the fixture's own.
 pub fn Fixture.scored(self, typed: Str, known_names: [Text]) -> Report {
+  // Nobody is added, and nobody changes sides.
+  claim if succeeds {
+    (every name in result.home { @home.has(name) })
+      and every name in result.away { @away.has(name) }
+  }
+
   words = unicode.words(typed)
   end = words.find_where(word => not reports.is_part_of_score(word)) else words.size
   (home_goals, away_goals) = reports.parse_score(words[..end].join(" ")) catch :bad_score {

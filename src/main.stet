@@ -10,6 +10,9 @@ import ./session { Session }
 
 const program = "invisible-line"
 
+// Nothing else writes a file.
+claim never uses files except [files.read, BookFile.save]
+
 // Charts playground matches as a transit map, and finds the imaginary friend behind the upsets.
 // Type "help" once it has started.
 data Options {

@@ -121,6 +121,9 @@ fn Session.obey(edit self, typed: [u8]) -> List<Text> {
   // A line that is refused changes nothing.
   claim if fails { identical(self, old self) }
 
+  // Nothing that a book keeps can change without the count showing it.
+  claim if @change_count() == (old self).change_count() { @book() == (old self).book() }
+
   // No slip ends the session.
   claim if @is_over != old @is_over { says_goodbye(typed) }
 
@@ -406,6 +409,17 @@ fn Session.record(edit self, line: Str) -> List<Text> {
 fn Session.score(edit self, typed: Str) -> List<Text> {
   claim if succeeds { tells_of_newcomers(result, old @reports, @reports) }
 
+  // The fixture becomes the next match, and the friend is never in it.
+  claim if succeeds {
+    old @fixture is some(fixture)
+      and @fixture is none
+      and @reports.last() is some(added)
+      and @reports == old @reports + [added]
+      and added.home.all(name => fixture.home.has(name))
+      and added.away.all(name => fixture.away.has(name))
+      and every name in added.home + added.away { names.key(name) != names.key(@friend_name) }
+  }
+
   @need_no_picking()
   reply = @add_report(@need_fixture().scored(typed, @names_with_spaces()))
   @fixture = none
@@ -413,6 +427,14 @@ fn Session.score(edit self, typed: Str) -> List<Text> {
 }
 
 fn Session.add_report(edit self, report: Report) -> List<Text> {
+  claim if succeeds {
+    @reports == old @reports + [report] and tells_of_newcomers(result, old @reports, @reports)
+  }
+
+  claim if succeeds {
+    every name in report.home + report.away { names.key(name) != names.key(@friend_name) }
+  }
+
   if report.has_player(@friend_name) {
     fail Refusal { message: "{@friend_name} is imaginary. List only the children you could see." }
   }
