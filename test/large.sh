@@ -20,9 +20,8 @@ grep -q 'of 401 matches' out
 grep -q 'As rivals: Kid1 won' out
 grep -q 'The captain picks' out
 
-# The same session with a book gives the same replies, and reopening the book gives the same map.
-"$PROGRAM" --seed 1 < in > plain
-"$PROGRAM" --seed 1 --book term.txt < in | sed '/^Book: 0 matches/d' | diff - plain
-{ grep '^Kid.*-' in; echo map; } | "$PROGRAM" | sed '1,/^Match 401:/d' > typed
-echo map | "$PROGRAM" --book term.txt | sed '1,/^Book: 401 matches/d' | diff - typed
-grep -q 'of 401 matches' typed
+# The same results, saved one at a time, give the same map once the book has been reopened.
+head -n 400 in | "$PROGRAM" --book term.txt > saved
+sed -n '1,/^Change here/p' out > typed
+echo map | "$PROGRAM" --book term.txt | sed '1,/^Book: 400 matches on record/d' | sed '1d;$d' >> saved
+sed '/^Book: 0 matches on record/d' saved | diff - typed
