@@ -4,7 +4,8 @@ Charts playground matches as a transit map, and works out which side an imaginar
 played on to explain the upsets. Then you pick tomorrow's sides against a computer captain.
 
     stet build
-    tmp/main
+    tmp/main                   # nothing is saved
+    tmp/main --book term.txt   # the season is kept in term.txt
 
 Type `season` for a made-up season, or type your own results:
 
@@ -68,8 +69,10 @@ Follow a line downward, and go straight on at each `┼`. The dotted line is the
 | `route Ada, Mr Nobody` | draw a head-to-head route |
 | `news`, `news 3` or `news all` | hear who overtook whom in the last five matches, in one, or in all |
 | `draft` | pick tomorrow's sides. Then type a name for each pick, or `cancel` |
+| `fixture`, `cancel` | see the sides that were picked, or drop them |
+| `score 3-1` or `score 3-1 without Ada, Ben` | record the fixture's real score, yours first, leaving out anyone who was away |
 | `matches`, `remove 3`, `clear`, `undo` | list and correct the results |
-| `help`, `quit` | see the commands, or leave. Nothing is saved |
+| `help`, `quit` | see the commands, or leave |
 
 A child is *known* while they are in a match on record. After the first match, the reply to a result
 lists any names that weren't known, so that you can `undo` a slip such as `Bne`. A new name that is
@@ -78,6 +81,35 @@ Jane has to be written Mary-Jane.
 
 Lines are colored on a terminal unless `NO_COLOR` is set, and `--color on` or `--color off`
 overrides that. `--seed 1` repeats the same luck.
+
+## The fixture
+A finished draft's sides become the fixture, without the friend, unless that leaves a side with no
+child. The imagined score isn't recorded. `score` records the real one, just as if you had typed the
+result, and drops the fixture. `cancel`, `clear` and `season` drop it too, and a later draft replaces
+it. One `undo` takes back the whole of any of those.
+
+## The book
+With `--book term.txt`, every change is saved before its reply, including `undo`. An unfinished
+draft isn't saved, and nor is what `undo` could take back. A missing book is made at the first
+change, but its folder has to be there. While the book has matches, `season` is refused.
+
+You can edit the book by hand:
+
+    friend Mr Nobody
+    match Ada, Ben 3-1 Cy, Dev
+    fixture Ada, Cy vs Ben, Dev
+
+- Matches are in order. `friend` and `fixture` are optional, and come anywhere, once at most.
+- Spaces don't separate names here, so `match Mary Jane 1-0 Big Sam` has two children.
+- In a match, a name that ends like a score needs a comma after it, as in `match Agent 47, 3-1 Ben`.
+  A name whose first word is a small `v` needs `vs` before it if it comes straight after the score.
+- Blank lines and Windows line endings are fine, but the next save tidies them away.
+- A book that can't be read, or has a bad line, stops the program with exit status 2, the reason
+  and any line's number. The book is untouched.
+
+A change is refused if it can't be saved, or if an editor or a second window has changed the book
+since this one last read or saved it. Then quit and open it again. Two windows take turns to save,
+but an editor doesn't, so an edit that lands in the very instant of a save can be lost.
 
 ## How it finds the friend
 Each child is worth some goals, and a side should win by the difference between the two totals.
@@ -134,7 +166,14 @@ The session:
 - A line of input that is refused changes nothing, and no command but `quit` or `exit` ends the
   session. Most slips that still read as a result aren't refused, so check the reply, and `undo` it.
 - After the first match, the reply to a recorded result has a second line just when one of its
-  children is in no earlier match on record.
+  children is in no earlier match on record. That goes for `score` too.
+- `score` adds one match at the end and drops the fixture. Everyone in that match was on that side
+  of the fixture, and nobody in it has the friend's name.
+
+The book:
+- A line that alters the matches, the friend or the fixture is only kept once the step that saves
+  has accepted exactly those. If that step refuses, the session is as it was.
+- No other step writes a file. What that one writes, and how, is only tested.
 
 These hold whenever the program answers. That it never crashes or hangs isn't proved.
 
@@ -162,5 +201,12 @@ follow the printed dotted line there, for the numbers from 1 to 1,000.
   refused. The tests compare drawn conversations with a plain reading of both rules.
 - Keeping the list of results through `remove`, `clear` and `undo`, finding a player by name, and
   that a draft goes on until nobody is waiting.
+- That the fixture has the draft's sides in the order picked, that just the absentees are left out,
+  and that a scored fixture gives the same map as typing the result.
+- That a book reads back as the same matches, friend and fixture. The tests try awkward names in
+  drawn conversations and in hand-written books, and 400 matches in a real file.
+- That a kill or a power cut at any step of a save leaves the book whole, and that a failing disk, an
+  edit or a second window gets a true reply. These use a simulated disk. If only a save's last sync
+  fails, the change counts as saved, though a power cut could still take it back.
 - Reading results, which matches a route calls at, its tallies, the rankings, the announcements, the
   captain, and that no input crashes the session.
