@@ -1,9 +1,10 @@
 # Notes
 
 ## Open questions
-- **Should `name` refuse a child who is only in the fixture?** It goes by the matches on record, as
-  it always has, and leaves the fixture alone. So the friend can take such a name, and the book
-  still opens. `score` then refuses that name as imaginary, unless it's listed after `without`.
+- **Should `rename` refuse a new name that is just other known names in a row?** It does, as a
+  result would: `rename Bne, Ada Ben` is taken for a missed comma. Otherwise a later
+  `Ada Ben 2-0 Cy` would go to that one child without a word. The name that is being replaced
+  doesn't count, so Mary can become Mary Jane even though there is a Jane.
 
 ## Rules that must always hold
 1. I can follow every line from top to bottom, through every crossing, even without color.
@@ -23,6 +24,10 @@
     fixture, whatever the names.
 13. If the program is killed while saving, the book is whole, from before or after that change.
 14. Picking the friend is never evidence: a scored fixture gives the same map as typing that result.
+15. After a rename, the map and the rankings are what I'd get from the same results, in the same
+    order, with the right name all along.
+16. `undo` after a rename gives back exactly the matches and fixture that I had, even if two lines
+    were joined.
 
 ## Other rules
 - A score may be written `3-1`, `3 - 1` or `3:1`, and goals have to fit in 32 bits.
@@ -30,7 +35,8 @@
   `and`, `&` and `vs` separate them too, so no name can have those or a comma, even the friend's.
 - `V` is an initial, except between a route's two names, or as a small `v` straight after a score.
 - A child can't be listed twice in a match, or share a name with the friend, who is "Somebody"
-  until named.
+  until named. But `name` accepts the name of a child who is only in the fixture. `score` then
+  refuses that child as imaginary, unless they are renamed or listed after `without`.
 - Names are never confirmed. New ones aren't listed for the only match on record, as after `clear`,
   or for a made-up season.
 - A missed comma is the last thing that a result is refused for, and the first such name is quoted.
@@ -59,17 +65,24 @@
   a window of 28 columns and two more for each line, which is up to 26 lines in 80 columns.
 - You pick first, and get any odd one out. Each pick redraws the map from the last match on, and
   `map` draws all of it. The matches can't be changed meanwhile, and that is the first thing that
-  `score` or `season` is refused for.
+  `score`, `season` or `rename` is refused for.
 - The captain takes whoever seems best, with a secret opinion of the friend that changes with each
   draft. The captain's glances warn you, but may be false alarms.
 - The friend turns up tomorrow as often as in the season. Tomorrow's score is imagined, and isn't
   recorded.
 - A draft that is canceled, or leaves a side with no child, leaves any earlier fixture as it was.
 - `clear` drops a fixture even when there are no matches.
-- After `without`, a name with spaces stays whole if it's known or in the fixture. An absentee who
-  is listed twice is refused, once all of them have been found in the fixture.
+- After `without` or `rename`, a name with spaces stays whole if it's known or in the fixture.
+- An absentee who is listed twice is refused, once all of them have been found in the fixture.
 - A fixture's children needn't be known. `score` treats them as a typed result would, so it can
   announce a new name or refuse a missed comma.
+- `rename` won't join two children who are in the same match, or both in the fixture, and says which
+  match is the first. Nor will it give a child the friend's name, or one that no result could have,
+  such as `Agent 47 Smith`. Any of those would leave a book that doesn't open.
+- A rename's first name is looked for before its second is judged, and a missed comma comes last.
+- A join leaves the second child's own entries spelled as they were, so the map has whichever
+  spelling comes first. A second name that is only in the fixture isn't known, so no join is
+  announced.
 - A command that `undo` could take back is a change, even if it gives the same name or sides again.
 - If a draft's last pick can't be saved, just that pick is refused, and the draft goes on.
 - The book has been changed elsewhere if its bytes aren't the ones last read or saved. Deleting it
