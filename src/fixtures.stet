@@ -32,13 +32,13 @@ pub fn parse(text: Str) -> Fixture {
   home = names.parse_list(first.join(" "), :commas)
   away = names.parse_list(second.join(" "), :commas)
   reports.check_sides(home, away)
-
-  // It has to be a result one day, where only a comma can keep a number in a name.
-  if (home + away).first_where(name => reports.has_score("{name},")) is some(name) {
-    fail Problem.number_in_name(name)
-  }
-
+  for name in home + away { check_fits_result(name) }
   Fixture { home, away }
+}
+
+// A child's name has to be in a result one day, where only a comma can keep a number in a name.
+pub fn check_fits_result(name: Str) {
+  if reports.has_score("{name},") { fail Problem.number_in_name(name) }
 }
 
 // Reads "3-1" or "3-1 without Ada, Ben" as this fixture's result. The absentees are listed as in a

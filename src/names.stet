@@ -13,6 +13,11 @@ pub fn key(name: Str) -> Text { unicode.name_key(name) }
 
 pub fn are_same(first: Str, second: Str) -> Bool { key(first) == key(second) }
 
+pub fn has(listed: [Text], name: Str) -> Bool {
+  wanted = key(name)
+  listed.any(other => key(other) == wanted)
+}
+
 pub fn starts_with_letter(word: Str) -> Bool {
   word.char_list().first() is some(first) and unicode.is_letter(first)
 }

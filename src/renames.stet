@@ -1,0 +1,93 @@
+// Mends a slip in a child's name, wherever it is in the matches and the fixture.
+import ./book { Book }
+import ./fixtures { Fixture }
+import ./names
+import ./reports { Report }
+
+// Both names are spelled as they were typed.
+pub data Rename { wrong: Text, right: Text }
+
+pub type Problem =
+  | not_two_names
+  | no_line(Text)
+  | friend_as_child
+  | imaginary(Text)
+  | both_in_match(Rename, Int)
+  | both_in_fixture(Rename)
+
+pub fn Problem.message(self) -> Text {
+  match self {
+    :not_two_names => "Give two names, like this: rename Bne, Ben"
+    :no_line(name) => "There is no {name} line."
+    :friend_as_child => "Use \"name\" for the friend, like this: name Mr Nobody"
+    :imaginary(name) => "{name} is imaginary. Choose another name."
+    :both_in_match(rename, number) => rename.both_in("match {number}")
+    :both_in_fixture(rename) => rename.both_in("the fixture")
+  }
+}
+
+fn Rename.both_in(self, place: Str) -> Text {
+  "{@wrong} and {@right} are both in {place}, so they can't be one child."
+}
+
+// The two names are listed as in a result, so `known_names` stay whole without a comma.
+pub fn parse(typed: Str, known_names: [Text]) -> Rename {
+  [wrong, right] =
+    names.parse_list(typed, names.separator_of(typed), known_names) else fail Problem.not_two_names
+  Rename { wrong, right }
+}
+
+pub fn Rename.match_count(self, before: Book) -> Int {
+  before.reports.count(report => report.has_player(@wrong))
+}
+
+pub fn Rename.is_in_fixture(self, before: Book) -> Bool {
+  before.fixture is some(fixture) and names.has(fixture.players(), @wrong)
+}
+
+pub fn Rename.applied_to(self, before: Book) -> Book {
+  @check(before)
+  Book {
+    reports: before.reports.map(report => @in_report(report)),
+    friend_name: before.friend_name,
+    fixture: before.fixture.map(fixture => @in_fixture(fixture)),
+  }
+}
+
+fn Rename.check(self, before: Book) {
+  // The friend can share a name with a child who is only in the fixture, and the child comes first.
+  if not @is_in_fixture(before) and not before.reports.any(report => report.has_player(@wrong)) {
+    if names.are_same(@wrong, before.friend_name) { fail Problem.friend_as_child }
+    fail Problem.no_line(@wrong)
+  }
+
+  // Each of the rest would leave a book that doesn't open.
+  fixtures.check_fits_result(@right)
+  if names.are_same(@right, before.friend_name) { fail Problem.imaginary(before.friend_name) }
+  if before.reports.find_where(report => @has_both(report.players())) is some(at) {
+    fail Problem.both_in_match(self, at + 1)
+  }
+
+  if before.fixture is some(fixture) and @has_both(fixture.players()) {
+    fail Problem.both_in_fixture(self)
+  }
+}
+
+fn Rename.is_respelling(self) -> Bool { names.are_same(@wrong, @right) }
+
+fn Rename.has_both(self, players: [Text]) -> Bool {
+  not @is_respelling() and names.has(players, @wrong) and names.has(players, @right)
+}
+
+fn Rename.in_report(self, report: Report) -> Report {
+  Report { ..report, home: @in_side(report.home), away: @in_side(report.away) }
+}
+
+fn Rename.in_fixture(self, fixture: Fixture) -> Fixture {
+  Fixture { home: @in_side(fixture.home), away: @in_side(fixture.away) }
+}
+
+fn Rename.in_side(self, side: [Text]) -> List<Text> {
+  key = names.key(@wrong)
+  side.map(name => if names.key(name) == key { @right } else { name })
+}
