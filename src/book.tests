@@ -99,20 +99,21 @@ fn draw_side(edit rng: Rng) -> Text {
 
 fn draw_lines(edit rng: Rng, now: Book) -> List<Text> {
   children = now.reports.flat_map(report => report.players())
-  match rng.below(12) {
+  match rng.below(14) {
     0 => ["name {draw_name(edit rng)}"]
     1 => [draw_word(edit rng, "undo clear cancel")]
     2 => ["remove 1"]
     3 | 4 => ["draft"] + rng.sample(children, children.size).map(name => "pick {name}")
     5 => ["score 2-1"]
     6 => ["score 2-1 without {rng.choice(children) else "Ada"},"]
+    7 | 8 => ["rename {rng.choice(children) else "Ada"}, {draw_name(edit rng)}"]
     else => ["match {draw_side(edit rng)} 1-0 {draw_side(edit rng)}"]
   }
 }
 
 test "whatever is typed, and whatever the names, the book reads back the same" {
   var rng = random.new(each(0..150)), conversation = Session(Display {}, 1)
-  for _ in 0..14 {
+  for _ in 0..17 {
     for line in draw_lines(edit rng, conversation.book()) {
       _ = conversation.respond(line)
       expect parse(conversation.book().text()) == conversation.book()

@@ -37,14 +37,6 @@ pub fn parse(typed: Str, known_names: [Text]) -> Rename {
   Rename { wrong, right }
 }
 
-pub fn Rename.match_count(self, before: Book) -> Int {
-  before.reports.count(report => report.has_player(@wrong))
-}
-
-pub fn Rename.is_in_fixture(self, before: Book) -> Bool {
-  before.fixture is some(fixture) and names.has(fixture.players(), @wrong)
-}
-
 pub fn Rename.applied_to(self, before: Book) -> Book {
   @check(before)
   Book {
@@ -56,7 +48,7 @@ pub fn Rename.applied_to(self, before: Book) -> Book {
 
 fn Rename.check(self, before: Book) {
   // The friend can share a name with a child who is only in the fixture, and the child comes first.
-  if not @is_in_fixture(before) and not before.reports.any(report => report.has_player(@wrong)) {
+  if not @is_in_fixture(before) and not is_known(@wrong, before) {
     if names.are_same(@wrong, before.friend_name) { fail Problem.friend_as_child }
     fail Problem.no_line(@wrong)
   }
@@ -71,6 +63,25 @@ fn Rename.check(self, before: Book) {
   if before.fixture is some(fixture) and @has_both(fixture.players()) {
     fail Problem.both_in_fixture(self)
   }
+}
+
+pub fn Rename.announce(self, before: Book, after: Book) -> List<Text> {
+  count = before.reports.count(report => report.has_player(@wrong))
+  var reply: List<Text> = ["{@wrong} is now {@right}, in {count.with_noun("match", "matches")}."]
+  if not @is_respelling() and is_known(@right, before) {
+    reply.push("The two lines are joined. If that is a slip, type \"undo\".")
+  }
+
+  if @is_in_fixture(before) and after.fixture is some(fixture) { reply.push(fixture.headline()) }
+  reply
+}
+
+fn is_known(name: Str, before: Book) -> Bool {
+  before.reports.any(report => report.has_player(name))
+}
+
+fn Rename.is_in_fixture(self, before: Book) -> Bool {
+  before.fixture is some(fixture) and names.has(fixture.players(), @wrong)
 }
 
 fn Rename.is_respelling(self) -> Bool { names.are_same(@wrong, @right) }

@@ -92,6 +92,30 @@ test "a book that was written by hand opens, and its fixture can be scored" with
   })
 }
 
+test "a rename is saved, and so is taking one back" with scenarios {
+  with_tool(() => {
+    write_file(
+      "term.txt",
+      "friend Boo\nmatch Ada, ben 3-1 Cy, Sam\nmatch Ada 2-2 Ben, Cy\n"
+        + "match sam, ben 0-1 Cy, Ada\nfixture Ada, Cy vs Sam, ben\n",
+    )
+    expect session_with(["rename SAM, Big Sam", "rename BEN Ben", "rename Cy, Cyril", "undo"]) == [
+      "Book: 3 matches on record.\nFixture: Ada, Cy vs Sam, ben",
+      "SAM is now Big Sam, in 2 matches.\nFixture: Ada, Cy vs Big Sam, ben",
+      "BEN is now Ben, in 3 matches.\nFixture: Ada, Cy vs Big Sam, Ben",
+      "Cy is now Cyril, in 3 matches.\nFixture: Ada, Cyril vs Big Sam, Ben",
+      "Undone. 3 matches on record.",
+    ]
+    expect session_with(["matches", "rename Big Sam Samuel", "score 2-0"]) == [
+      "Book: 3 matches on record.\nFixture: Ada, Cy vs Big Sam, Ben",
+      "Match 1: Ada, Ben 3-1 Cy, Big Sam\nMatch 2: Ada 2-2 Ben, Cy\n"
+        + "Match 3: Big Sam, Ben 0-1 Cy, Ada",
+      "Big Sam is now Samuel, in 2 matches.\nFixture: Ada, Cy vs Samuel, Ben",
+      "Match 4: Ada, Cy 2-0 Samuel, Ben",
+    ]
+  })
+}
+
 test "only a change writes the book" with scenarios {
   with_tool(() => {
     lines = "matches|map|fixture|help|season|undo|remove 9|nonsense|draft|Mary|cancel|draft|quit"
@@ -179,6 +203,8 @@ fn each_change() -> (Str, Str) {
     ("name Boo", "score 3-1"),
     ("name Boo", "cancel"),
     ("name Boo", "remove 1"),
+    ("name Boo", "rename Ada, Ida"),
+    ("rename Ada, Ida", "undo"),
     ("name Boo", "clear"),
     ("name Boo", "undo"),
     ("clear", "season"),

@@ -12,6 +12,7 @@ import ./network { Network }
 import ./newcomers
 import ./news
 import ./rankings
+import ./renames
 import ./reports { Report }
 import ./routes
 import ./season
@@ -68,6 +69,7 @@ const help: List<Text> = [
   "cancel                 give up picking sides, or else drop the fixture",
   "matches                list the results",
   "remove NUMBER          strike out a match",
+  "rename Bne, Ben        mend a child's name in every match and the fixture",
   "clear                  strike out every match, and the fixture",
   "undo                   take back the last change",
   "quit                   leave",
@@ -112,6 +114,7 @@ pub fn Session.respond(edit self, typed: [u8]) -> List<Text> {
       Refusal(refusal) => [refusal.message]
       reports.Problem(problem) => [problem.message()]
       fixtures.Problem(problem) => [problem.message()]
+      renames.Problem(problem) => [problem.message()]
       names.BadName(bad) => [bad.message()]
     }
   }
@@ -156,6 +159,7 @@ fn Session.obey(edit self, typed: [u8]) -> List<Text> {
     ("matches", none) => @list_matches()
     ("match" | "add", _) => @record(rest else "")
     ("remove", _) => @remove(rest else "")
+    ("rename", _) => @rename(rest else "")
     ("clear", none) => @clear()
     ("undo", none) => @undo()
     ("quit" | "exit", none) => @quit()
@@ -468,6 +472,18 @@ fn Session.remove(edit self, number: Str) -> List<Text> {
   at = @find_match(number)
   @note_change(:restore_reports(Frozen.of(@reports)))
   ["Struck out: {@reports.remove(at).summary()}"]
+}
+
+fn Session.rename(edit self, typed: Str) -> List<Text> {
+  @need_no_picking()
+  in_fixture = @fixture?.players() else []
+  rename = renames.parse(typed, @names_with_spaces() + in_fixture)
+  before = @book()
+  after = rename.applied_to(before)
+  reply = rename.announce(before, after)
+  @replace_matches(after.reports)
+  @fixture = after.fixture
+  reply
 }
 
 fn Session.clear(edit self) -> List<Text> {

@@ -225,7 +225,7 @@ test "picking ends with a match or a cancellation, and neither is recorded" {
 
 const phrases = "Ada 9-0 Ben Cy|Ben, Zed 0-4294967295 Cy|Ada 0-0 Ben|name Zed|name Ada|season|map|"
   + "rankings|news all|route Ada Ben|route Ada Zed|draft|Ada|Ben|Cy|Zed|Somebody|cancel|remove 1|clear|undo|"
-  + "fixture|score 2-1|score 0-3 without Ben"
+  + "fixture|score 2-1|score 0-3 without Ben|rename Cy Zed|rename Zed Ada|rename Ben Somebody"
 
 // Most lines analyze the season again, so a conversation of thousands would take minutes.
 type Conversation = List<u8> where it.size <= 40
@@ -246,7 +246,7 @@ test "any conversation gets answers, and keeps the friend apart from the childre
 }
 
 const commands = "season map name rankings route news draft pick cancel matches remove clear undo "
-  + "fixture score"
+  + "fixture score rename"
 
 test "any name that is offered in a draft picks that player, even if it starts with a command" {
   name = each("{commands} help quit exit match add rank tomorrow".words().list()) + each("", " Boy")
