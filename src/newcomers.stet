@@ -34,7 +34,7 @@ pub fn among(typed: [Text], on_record: [Report]) -> List<Text> {
   unknown
 }
 
-// The first of these new names that is just known children with the commas left out.
+// The first of these new names that is just other known children with the commas left out.
 pub fn first_run_together(unknown: [Text], on_record: [Report]) -> Text? {
   if not unknown.any(name => name.has(' ')) { return none }
   played = League(on_record)
@@ -45,7 +45,8 @@ pub fn first_run_together(unknown: [Text], on_record: [Report]) -> Text? {
 // though there is a Mary Jane. So this keeps every place where a run of names can end.
 fn is_run_of_children(name: Str, played: League) -> Bool {
   words = unicode.words(name)
-  word_counts = Set.of(played.children.map(child => child.count(" ") + 1))
+  var word_counts = Set.of(played.children.map(child => child.count(" ") + 1))
+  word_counts.retain(count => count < words.size)  // A name isn't a run of just itself.
   var ends = Set.of([0])
   for start in 0..words.size {
     if not ends.has(start) { continue }
@@ -58,6 +59,10 @@ fn is_run_of_children(name: Str, played: League) -> Bool {
   }
 
   ends.has(words.size)
+}
+
+pub fn missed_comma(name: Str) -> Text {
+  "\"{name}\" sounds like more than one child. Put commas between them."
 }
 
 pub fn announce(unknown: [Text]) -> Text {

@@ -2,6 +2,7 @@
 import ./book { Book }
 import ./fixtures { Fixture }
 import ./names
+import ./newcomers
 import ./reports { Report }
 
 // Both names are spelled as they were typed.
@@ -14,6 +15,7 @@ pub type Problem =
   | imaginary(Text)
   | both_in_match(Rename, Int)
   | both_in_fixture(Rename)
+  | run_together(Text)
 
 pub fn Problem.message(self) -> Text {
   match self {
@@ -23,6 +25,7 @@ pub fn Problem.message(self) -> Text {
     :imaginary(name) => "{name} is imaginary. Choose another name."
     :both_in_match(rename, number) => rename.both_in("match {number}")
     :both_in_fixture(rename) => rename.both_in("the fixture")
+    :run_together(name) => newcomers.missed_comma(name)
   }
 }
 
@@ -39,11 +42,19 @@ pub fn parse(typed: Str, known_names: [Text]) -> Rename {
 
 pub fn Rename.applied_to(self, before: Book) -> Book {
   @check(before)
-  Book {
+  after = Book {
     reports: before.reports.map(report => @in_report(report)),
     friend_name: before.friend_name,
     fixture: before.fixture.map(fixture => @in_fixture(fixture)),
   }
+
+  // This goes by the mended matches, so that Mary can become Mary Jane even if there is a Jane.
+  unknown = if @is_respelling() { [] } else { newcomers.among([@right], before.reports) }
+  if newcomers.first_run_together(unknown, after.reports) is some(name) {
+    fail Problem.run_together(name)
+  }
+
+  after
 }
 
 fn Rename.check(self, before: Book) {

@@ -47,3 +47,19 @@ test "a child in the fixture whose name the friend has taken can be renamed" {
   expect renamed(text, "cy, Si") == `Use "name" for the friend, like this: name Mr Nobody`
   expect renamed("{text}fixture Ada vs Cy\n", "cy, Si") == "{text}fixture Ada vs Si\n"
 }
+
+test "a new name that is just other known names in a row is a missed comma" {
+  text = "match Mary, Jane 1-0 Bne\n"
+  expect renamed(text, "Bne, mary Jane")
+    == `"mary Jane" sounds like more than one child. Put commas between them.`
+  expect renamed(text, "Mary, Mary Jane") == "match Mary Jane, Jane 1-0 Bne\n"
+  expect renamed(text, "Bne, Mary Ann") == "match Mary, Jane 1-0 Mary Ann\n"
+}
+
+test "a name that is already in use is no missed comma" {
+  text = "match Mary, Jane 1-0 MJ\n"
+  expect renamed("{text}match Mary Jane 1-0 Ada\n", "MJ, Mary Jane")
+    == "match Mary, Jane 1-0 Mary Jane\nmatch Mary Jane 1-0 Ada\n"
+  expect renamed("{text}fixture mary jane vs Ada\n", "mary jane, Mary Jane")
+    == "{text}fixture Mary Jane vs Ada\n"
+}

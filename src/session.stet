@@ -445,7 +445,7 @@ fn Session.add_report(edit self, report: Report) -> List<Text> {
 
   unknown = newcomers.among(report.players(), @reports)
   if newcomers.first_run_together(unknown, @reports) is some(name) {
-    fail Refusal { message: "\"{name}\" sounds like more than one child. Put commas between them." }
+    fail Refusal { message: newcomers.missed_comma(name) }
   }
 
   @reports.push(report)
