@@ -1,4 +1,5 @@
-// Follows a rename through a session.
+// Follows a rename through a session, and compares drawn ones with a plain reading of the rules.
+import random { Rng }
 import ./book
 import ./display { Display }
 import ./session { Session }
@@ -86,4 +87,91 @@ test "a rename waits for a draft to end" {
   expect conversation.say(each("rename Ada, Ida", "rename"))
     == `Finish picking sides first, or type "cancel".`
   expect conversation == before
+}
+
+const children: List<Text> = ["Ada", "Ben", "Bne", "Cy", "Dev", "Eli", "Fay", "Big Sam", "Gus"]
+
+fn respell(edit rng: Rng, name: Str) -> Text {
+  if rng.chance(0.3) { name.lower_ascii() } else { name }
+}
+
+// The last of the line-ups is the fixture. In each, the first child plays the rest.
+data Term { line_ups: List<List<Text>>, scores: List<Text> }
+
+fn draw_term(edit rng: Rng) -> Term {
+  scores = List.filled_by(rng.between(1, 6), _ => "{rng.below(7)}-{rng.below(7)}")
+  line_ups = List.filled_by(scores.size + 1, _ => {
+    rng.sample(children, rng.between(2, 4)).map(name => respell(edit rng, name))
+  })
+
+  Term { line_ups, scores }
+}
+
+fn Term.sides(self, at: Int, between: Str) -> Text {
+  "{@line_ups[at][0]} {between} {@line_ups[at][1..].join(", ")}"
+}
+
+fn Term.fixture(self) -> Text { @sides(@scores.size, "vs") }
+
+fn Term.text(self) -> Text {
+  results = List.filled_by(@scores.size, at => "match {@sides(at, @scores[at])}\n")
+  "{results.join("")}fixture {@fixture()}\n"
+}
+
+// The positions of the line-ups that have this name.
+fn Term.places(self, name: Str) -> List<Int> {
+  List
+    .filled_by(@line_ups.size, at => at)
+    .filter(at => @line_ups[at].any(child => child.equals_no_case_ascii(name)))
+}
+
+// Returns the reply, or none if the rename should be refused.
+fn Term.rename(edit self, wrong: Str, right: Str) -> List<Text>? {
+  places = @places(wrong)
+  others = if wrong.equals_no_case_ascii(right) { [] } else { @places(right) }
+  if places.is_empty() or places.any(at => others.has(at)) { return none }
+  for edit line_up in @line_ups {
+    for edit child in line_up {
+      if child.equals_no_case_ascii(wrong) { child = right }
+    }
+  }
+
+  count = places.count(at => at < @scores.size)
+  var reply: List<Text> = [
+    "{wrong} is now {right}, in {count} {if count == 1 { "match" } else { "matches" }}.",
+  ]
+  if others.any(at => at < @scores.size) { reply.push(joined) }
+  if places.has(@scores.size) { reply.push("Fixture: {@fixture()}") }
+  reply
+}
+
+test "any renames give what the right names would have all along, and each can be undone" (
+  seed: Int,
+) {
+  var rng = random.new(seed), earlier = List<Text>()
+  var term = draw_term(edit rng)
+  var conversation = opened(term.text())
+  for _ in 0..8 {
+    wrong = respell(edit rng, children[rng.below(children.size)])
+    right = respell(edit rng, children[rng.below(children.size)])
+    before = term.text()
+    reply = conversation.respond("rename {wrong}, {right}")
+    if term.rename(wrong, right) is some(expected) {
+      expect reply == expected
+      earlier.push(before)
+    } else {
+      expect reply == ["There is no {wrong} line."] or reply[0].ends_with("can't be one child.")
+    }
+
+    expect conversation.book().text() == term.text()
+    var all_along = opened(term.text())
+    for line in ["map", "rankings"] { expect conversation.say(line) == all_along.say(line) }
+  }
+
+  for text in reverse earlier {
+    expect conversation.say("undo").starts_with("Undone. {term.scores.size} match")
+    expect conversation.book().text() == text
+  }
+
+  expect conversation.say("undo") == "There is nothing to undo."
 }

@@ -25,3 +25,9 @@ head -n 400 in | "$PROGRAM" --book term.txt > saved
 sed -n '1,/^Change here/p' out > typed
 echo map | "$PROGRAM" --book term.txt | sed '1,/^Book: 400 matches on record/d' | sed '1d;$d' >> saved
 sed '/^Book: 0 matches on record/d' saved | diff - typed
+
+# With a slip in every other match, one rename gives the same book again.
+awk 'NR % 2 { sub(/Kid7/, "Kdi7") } { print }' term.txt > slips.txt
+echo 'rename Kdi7 Kid7' | "$PROGRAM" --book slips.txt > out
+grep -q 'The two lines are joined' out
+cmp slips.txt term.txt
