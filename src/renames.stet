@@ -40,7 +40,57 @@ pub fn parse(typed: Str, known_names: [Text]) -> Rename {
   Rename { wrong, right }
 }
 
+// Whether just the first name has changed: each match keeps its place and score, and each child
+// their place on a side.
+pub spec fn is_renamed(rename: Rename, before: Book, after: Book) -> Bool {
+  after.friend_name == before.friend_name
+    and after.reports.size == before.reports.size
+    and (every at, report in before.reports {
+      after.reports[at].home_goals == report.home_goals
+        and after.reports[at].away_goals == report.away_goals
+        and is_side_renamed(rename, report.home, after.reports[at].home)
+        and is_side_renamed(rename, report.away, after.reports[at].away)
+    })
+    and match before.fixture {
+      none => after.fixture is none
+      some(fixture) => after.fixture is some(mended)
+        and is_side_renamed(rename, fixture.home, mended.home)
+        and is_side_renamed(rename, fixture.away, mended.away)
+    }
+}
+
+spec fn is_side_renamed(rename: Rename, before: [Text], after: [Text]) -> Bool {
+  after.size == before.size and every at, name in before {
+    after[at] == if names.key(name) == names.key(rename.wrong) { rename.right } else { name }
+  }
+}
+
+// Whether these are all different children, and none of them has the friend's name.
+spec fn can_play(players: [Text], friend_name: Str) -> Bool {
+  every at, name in players {
+    names.key(name) != names.key(friend_name)
+      and every earlier in 0..at { names.key(players[earlier]) != names.key(name) }
+  }
+}
+
 pub fn Rename.applied_to(self, before: Book) -> Book {
+  claim if succeeds { is_renamed(self, before, result) }
+
+  // No match or fixture is left with a child in it twice, or with the friend in it.
+  claim if succeeds {
+    every at, report in before.reports {
+      if can_play(report.home + report.away, before.friend_name) {
+        can_play(result.reports[at].home + result.reports[at].away, before.friend_name)
+      }
+    }
+  }
+
+  claim if succeeds and before.fixture is some(fixture) and result.fixture is some(mended) {
+    if can_play(fixture.home + fixture.away, before.friend_name) {
+      can_play(mended.home + mended.away, before.friend_name)
+    }
+  }
+
   @check(before)
   after = Book {
     reports: before.reports.map(report => @in_report(report)),

@@ -475,6 +475,10 @@ fn Session.remove(edit self, number: Str) -> List<Text> {
 }
 
 fn Session.rename(edit self, typed: Str) -> List<Text> {
+  claim if succeeds {
+    any renames.parse(_, _) returned asked { renames.is_renamed(asked, (old self).book(), @book()) }
+  }
+
   @need_no_picking()
   in_fixture = @fixture?.players() else []
   rename = renames.parse(typed, @names_with_spaces() + in_fixture)
@@ -508,4 +512,14 @@ fn Session.undo(edit self) -> List<Text> {
   }
 
   ["Undone. {@match_count()} on record."]
+}
+
+// One `undo` is accepted after any rename, and gives back all that there was. Nothing calls this.
+pub fn undo_takes_back_a_rename(before: Session, typed: Str) -> Bool {
+  claim result
+
+  var after = copy before
+  _ = after.rename(typed) catch _ { return true }
+  _ = after.undo() catch _ { return false }
+  after.book() == before.book() and after.undo_steps == before.undo_steps
 }
