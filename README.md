@@ -72,6 +72,7 @@ Follow a line downward, and go straight on at each `┼`. The dotted line is the
 | `fixture`, `cancel` | see the sides that were picked, or drop them |
 | `score 3-1` or `score 3-1 without Ada, Ben` | record the fixture's real score, yours first, leaving out anyone who was away |
 | `matches`, `remove 3`, `clear`, `undo` | list and correct the results |
+| `rename Bne, Ben` | mend a child's name in every match and the fixture |
 | `help`, `quit` | see the commands, or leave |
 
 A child is *known* while they are in a match on record. After the first match, the reply to a result
@@ -81,6 +82,15 @@ Jane has to be written Mary-Jane.
 
 Lines are colored on a terminal unless `NO_COLOR` is set, and `--color on` or `--color off`
 overrides that. `--seed 1` repeats the same luck.
+
+## Renaming a child
+If it's too late to `undo` a slip, `rename Bne, Ben` puts the second name, spelled as you type it,
+wherever the first is in the matches and the fixture. The two are listed as in a result, and the
+first ignores case, so `rename ben Ben` mends a capital. If the second is another known child's, the
+two lines are joined, and the reply says so. One `undo` takes all of it back.
+
+Two children who are in the same match, or both in the fixture, can't be joined. A child can't take
+the friend's name, and the friend is renamed with `name`. Nobody can be renamed during a draft.
 
 ## The fixture
 A finished draft's sides become the fixture, without the friend, unless that leaves a side with no
@@ -169,6 +179,10 @@ The session:
   children is in no earlier match on record. That goes for `score` too.
 - `score` adds one match at the end and drops the fixture. Everyone in that match was on that side
   of the fixture, and nobody in it has the friend's name.
+- An accepted rename puts the second name just where the first was, in the matches and the fixture.
+  The other names, the sides, the scores and the order stay as they were. It never puts a child in a
+  match or the fixture twice, or gives one the friend's name.
+- `undo` straight after a rename gives back exactly the matches, friend and fixture from before it.
 
 The book:
 - A line that alters the matches, the friend or the fixture is only kept once the step that saves
@@ -203,6 +217,9 @@ follow the printed dotted line there, for the numbers from 1 to 1,000.
   that a draft goes on until nobody is waiting.
 - That the fixture has the draft's sides in the order picked, that just the absentees are left out,
   and that a scored fixture gives the same map as typing the result.
+- Reading a rename's two names, which renames are refused, and the reply. The tests compare drawn
+  renames with a plain reading of the rules, and the map and rankings with those for the right
+  names all along.
 - That a book reads back as the same matches, friend and fixture. The tests try awkward names in
   drawn conversations and in hand-written books, and 400 matches in a real file.
 - That a kill or a power cut at any step of a save leaves the book whole, and that a failing disk, an
