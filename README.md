@@ -152,44 +152,51 @@ the seasons that you see flatter the tool a little. It still isn't told the answ
 same results gives the same map.
 
 ### Proved
-The friend, from each match's score and the children's published ratings:
+These rules hold whenever the program answers. Reading a typed line as the right command, names and
+score, deciding whether to refuse it, and the words of the reply are only tested. That the program
+never crashes or hangs isn't proved either.
+
+The friend, given the matches on record and the children's ratings:
 - The friend plays for at most one side in a match, only for underdogs who won or drew, and only
   where that brings the predicted margin closer to the real one.
-- No other strength, and no other choice of upsets to play in, leaves less squared error.
-- Those scores and sides are the ones that `matches` lists. The proof starts from that list, and
-  holds whatever the ratings are. So it doesn't say that they are good ones, or that the right
-  matches are called upsets.
+- With those ratings, no other strength or choice of upsets to play in fits the scores better, as
+  measured by squared error.
 
-The maps, as far as the grid of track that they are printed from:
+The ratings decide which matches are upsets, and aren't proved to be good ones. So a result that
+surprises you may not count as an upset.
+
+The maps, as they are laid out on a grid of cells before being printed:
 - The season's map has one interchange for each match, in order. Each child is on the side that was
   reported, and the dotted line is in just the matches, and on just the sides, that were found for
   the friend. The same goes for the lines and matches that a route or a draft shows.
 - At an interchange each side is bunched by itself, nobody is on both, and other lines keep clear.
 - A line that leaves one cell carries on in the next, and each cell's character joins the same lines
   as the cell does. A straight stretch is dotted just where it is the friend's.
-- With up to 31 lines, which is 30 children and the friend, the track leaves room in 80 columns for
-  a three-digit footnote number, however the sides are split.
+- With up to 30 children and the friend, the width that is set aside for the track fits in 80
+  columns with a footnote number, however the sides are split. That the track keeps to that width
+  is only tested.
 
 The session:
 - A draft starts with everyone who has played. The sides take turns, your pick joins your side, and
   each player is on one side or still waiting. The matches don't change meanwhile.
 - A line of input that is refused changes nothing, and no command but `quit` or `exit` ends the
   session. Most slips that still read as a result aren't refused, so check the reply, and `undo` it.
-- After the first match, the reply to a recorded result has a second line just when one of its
-  children is in no earlier match on record. That goes for `score` too.
+- After the first match, the reply to a result or to `score` has a second line, for new names,
+  exactly when one of its children is in no earlier match on record.
 - `score` adds one match at the end and drops the fixture. Everyone in that match was on that side
   of the fixture, and nobody in it has the friend's name.
 - An accepted rename puts the second name just where the first was, in the matches and the fixture.
-  The other names, the sides, the scores and the order stay as they were. It never puts a child in a
-  match or the fixture twice, or gives one the friend's name.
+  The other names, the sides, the scores and the order stay as they were.
+- A rename never puts a child in a match or the fixture twice, or gives one the friend's name. The
+  proof leaves out a fixture in which a child already has the friend's name.
 - `undo` straight after a rename gives back exactly the matches, friend and fixture from before it.
 
 The book:
-- A line that alters the matches, the friend or the fixture is only kept once the step that saves
-  has accepted exactly those. If that step refuses, the session is as it was.
-- No other step writes a file. What that one writes, and how, is only tested.
+- A change to the matches, the friend or the fixture is kept only if saving it reported success. If
+  the save is refused, the session is as it was.
+- Nothing but a save writes a file.
 
-These hold whenever the program answers. That it never crashes or hangs isn't proved.
+That `--book` turns saving on, and that a save really puts the season in the file, are only tested.
 
 ### Checked as it runs
 The program would stop rather than go on if a map had no column for a line, if a draft listed a
@@ -202,15 +209,17 @@ follow the printed dotted line there, for the numbers from 1 to 1,000.
 - Turning the grid into text, with its frames, badges, labels and footnotes, and that each line is
   there once, from its name to the end. The tests follow the printed characters, without color, for
   classes of 2 to 40 and for 200 matches of a class of 30.
-- That the printed rows of a map, a route or a draft then fit in 80 columns, with no request for a
-  wider window, and that names stay beside the track where there is room.
+- That the printed track of a map, a route or a draft fits in 80 columns for up to 30 children, with
+  no request for a wider window, and that short names stay beside it where there is room. Footnotes
+  under a map can be wider.
 - That the printed worths and captions are the figures that were used. The tests check the friend's
   rules again from just the typed results and the printed map.
 - The ratings, against a slower solver.
 - Fitting the ratings and the friend together, which is a search and can miss the best pair. Of
   1,000 drawn seasons, at least 990 settle exactly, and in the rest no rating is more than 0.1 out.
 - That when two sides of equal size keep meeting, and just one result goes the other way, the friend
-  is in that match and no other.
+  is in that match and no other. The tests cover usual wins by three goals or more. With closer
+  ones, the friend may not be found at all.
 - That a reply's second line lists the new names, in the order typed, and that a missed comma is
   refused. The tests compare drawn conversations with a plain reading of both rules.
 - Keeping the list of results through `remove`, `clear` and `undo`, finding a player by name, and
