@@ -9,6 +9,9 @@ import ./main
 const not_written = "The book could not be written. Nothing has changed."
 const changed_elsewhere = "The book was changed elsewhere. Quit and open it again."
 const no_fixture = `No fixture. Type "draft" to pick sides.`
+const no_season = "A made-up season would replace the book. To try one, start without --book."
+const all_closed = `All lines are closed. Type "undo" to reopen them.`
+const gone_for_good = "This clears the book too. Once you quit, its matches are gone for good."
 
 fn with_tool(scene: fn()) { scenarios.run(main.main, autostart: false, scene) }
 
@@ -140,6 +143,20 @@ test "a made-up season is saved in a book that has been cleared" with scenarios 
     _ = session_with(["Ada 1-0 Ben"])
     expect session_with(["clear", "season 7"])[0] == "Book: 1 match on record."
     expect session_with([]) == ["Book: 15 matches on record."]
+  })
+}
+
+test "season doesn't advise clearing the book, and clear says what it costs" with scenarios {
+  with_tool(() => {
+    write_file("term.txt", "match Ada, Ben 3-1 Cy, Dev\nfixture Ada, Cy vs Ben, Dev\n")
+    expect session_with(["season", "clear", "undo", "remove 1", "clear"]) == [
+      "Book: 1 match on record.\nFixture: Ada, Cy vs Ben, Dev",
+      no_season,
+      "{all_closed}\n{gone_for_good}",
+      "Undone. 1 match on record.",
+      "Struck out: Ada, Ben 3-1 Cy, Dev",
+      all_closed,
+    ]
   })
 }
 
