@@ -491,6 +491,11 @@ fn Session.rename(edit self, typed: Str) -> List<Text> {
 }
 
 fn Session.clear(edit self) -> List<Text> {
+  // The reply has a second line, for the warning, just when a book loses matches.
+  claim if succeeds {
+    (result.size == 2) == (old @has_book and @reports != old @reports)
+  }
+
   @need_no_picking()
   if @fixture is none { @need_matches() }
   @replace_matches([])

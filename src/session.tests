@@ -245,6 +245,34 @@ test "any conversation gets answers, and keeps the friend apart from the childre
   _ = session.respond(noise)
 }
 
+// Replies suggest a command by quoting it.
+fn advice_in(reply: Str) -> List<Text> {
+  parts = reply.split('"').list()
+  List.filled_by(parts.size / 2, at => "{parts[2 * at + 1]}")
+}
+
+test "no advice but undo costs a book a match, and the warning comes just when they all go" {
+  var rng = random.new(each(0..40))
+  has_book = each(true, false)
+  var session = if has_book { Session.from_book(Display {}, 1, Book {}) } else { session_after([]) }
+  lines = phrases.split('|').list()
+  for _ in 0..40 {
+    line = lines[rng.below(lines.size)]
+    before = copy session.reports
+    reply = session.say(line)
+    is_lost = session.reports.first_items(before.size) != before
+      and line.cut(' ').0 is not ("remove" | "rename" | "undo")
+    expect reply.contains("gone for good") == (has_book and is_lost)
+
+    if not has_book { continue }
+    for advice in advice_in(reply).filter(advice => advice != "undo") {
+      var obedient = copy session
+      _ = obedient.say(advice)
+      expect obedient.reports.first_items(session.reports.size) == session.reports
+    }
+  }
+}
+
 const commands = "season map name rankings route news draft pick cancel matches remove clear undo "
   + "fixture score rename"
 
