@@ -28,6 +28,7 @@
     order, with the right name all along.
 16. `undo` after a rename gives back exactly the matches and fixture that I had, even if two lines
     were joined.
+17. No reply advises me to clear my book, and `clear` warns me whenever the book loses matches.
 
 ## Other rules
 - A score may be written `3-1`, `3 - 1` or `3:1`, and goals have to fit in 32 bits.

@@ -101,7 +101,11 @@ it. One `undo` takes back the whole of any of those.
 ## The book
 With `--book term.txt`, every change is saved before its reply, including `undo`. An unfinished
 draft isn't saved, and nor is what `undo` could take back. A missing book is made at the first
-change, but its folder has to be there. While the book has matches, `season` is refused.
+change, but its folder has to be there. While the book has matches, `season` is refused, so to try
+one, start without `--book`.
+
+**`clear` empties the book too, and no copy is kept.** Once you quit, its matches are gone for good.
+The reply says so if there were any.
 
 You can edit the book by hand:
 
@@ -195,6 +199,7 @@ The book:
 - A change to the matches, the friend or the fixture is kept only if saving it reported success. If
   the save is refused, the session is as it was.
 - Nothing but a save writes a file.
+- The reply to `clear` has a second line, for its warning, exactly when a book loses matches.
 
 That `--book` turns saving on, and that a save really puts the season in the file, are only tested.
 
@@ -231,6 +236,7 @@ follow the printed dotted line there, for the numbers from 1 to 1,000.
   names all along.
 - That a book reads back as the same matches, friend and fixture. The tests try awkward names in
   drawn conversations and in hand-written books, and 400 matches in a real file.
+- That no command that a reply suggests, other than `undo`, takes a match out of the book.
 - That a kill or a power cut at any step of a save leaves the book whole, and that a failing disk, an
   edit or a second window gets a true reply. These use a simulated disk. If only a save's last sync
   fails, the change counts as saved, though a power cut could still take it back.

@@ -35,12 +35,8 @@ test "a season is kept from one lunchtime to the next" with scenarios {
     ])
 
     picking = session_with(["undo", "season 7", "fixture", "draft", "Mr Nobody", "Dev", "Ben"])
-    expect picking[..4] == [
-      "Book: 3 matches on record.",
-      "There is nothing to undo.",
-      `A made-up season would replace the book. Type "clear" first.`,
-      no_fixture,
-    ]
+    expect picking[..4]
+      == ["Book: 3 matches on record.", "There is nothing to undo.", no_season, no_fixture]
     expect picking[picking.size - 1].lines()[2..] == [
       "You 1-1 Captain. A draw.",
       "Fixture: Dev, Ben vs Cy, Ada",
@@ -54,7 +50,7 @@ test "a season is kept from one lunchtime to the next" with scenarios {
       no_fixture,
       "Undone. 3 matches on record.",
       "Fixture: Dev, Ben vs Cy, Ada",
-      `All lines are closed. Type "undo" to reopen them.`,
+      "{all_closed}\n{gone_for_good}",
       no_fixture,
       "Undone. 3 matches on record.",
       "Struck out: Ada, Ben 0-6 Cy, Dev",

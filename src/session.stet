@@ -217,7 +217,9 @@ fn Session.network(self) -> Network {
 fn Session.make_up_season(edit self, typed: Str?) -> List<Text> {
   @need_no_picking()
   if @has_book and not @reports.is_empty() {
-    fail Refusal { message: "A made-up season would replace the book. Type \"clear\" first." }
+    fail Refusal {
+      message: "A made-up season would replace the book. To try one, start without --book.",
+    }
   }
 
   number = match typed {
@@ -498,8 +500,13 @@ fn Session.clear(edit self) -> List<Text> {
 
   @need_no_picking()
   if @fixture is none { @need_matches() }
+  var reply: List<Text> = ["All lines are closed. Type \"undo\" to reopen them."]
+  if @has_book and not @reports.is_empty() {
+    reply.push("This clears the book too. Once you quit, its matches are gone for good.")
+  }
+
   @replace_matches([])
-  ["All lines are closed. Type \"undo\" to reopen them."]
+  reply
 }
 
 fn Session.undo(edit self) -> List<Text> {
