@@ -167,6 +167,43 @@ test "a bad line stops the program before the welcome, and the book is untouched
   })
 }
 
+test "a match after a bare CR is on record, and outlasts a new name for the friend" with scenarios {
+  with_tool(() => {
+    write_file("term.txt", "friend Mr Nobody\rmatch Ada 1-0 Ben\r")
+    expect session_with(["name Boo"])[0] == "Book: 1 match on record."
+    expect read_file("term.txt") == "friend Boo\nmatch Ada 1-0 Ben\n"
+  })
+}
+
+test "a book with bare CRs among its line endings opens, and is saved with LF" with scenarios {
+  with_tool(() => {
+    write_file(
+      "term.txt",
+      "friend Mr Nobody\rmatch Ada 1-0 Ben\r\nmatch Ada, Cy 2-2 Ben, Dev\rfixture Ada vs Cy\n\r",
+    )
+    expect session_with(["matches", "name Boo"]) == [
+      "Book: 2 matches on record.\nFixture: Ada vs Cy",
+      "Match 1: Ada 1-0 Ben\nMatch 2: Ada, Cy 2-2 Ben, Dev",
+      "The dotted line is now the Boo line. Please do not sit on Boo.",
+    ]
+    expect read_file("term.txt")
+      == "friend Boo\nmatch Ada 1-0 Ben\nmatch Ada, Cy 2-2 Ben, Dev\nfixture Ada vs Cy\n"
+  })
+}
+
+test "a bare CR counts in a bad line's number, and another line break spoils one" with scenarios {
+  (text, number) = each(
+    ("friend Boo\r\n\rmatch Ada 1-0 Ben\rmatch Cy 2-0 cy\n", 4),
+    ("match Cy 2-0 Dev\nfriend Mr Nobody\u{2028}match Ada 1-0 Ben\n", 2),
+  )
+  with_tool(() => {
+    write_file("term.txt", text)
+    run = run_command("--book term.txt", input: "name Boo\n")
+    expect run.exit_code == 2 and run.stdout == "" and read_file("term.txt") == text
+    expect run.stderr.contains("line {number} of the book")
+  })
+}
+
 test "a book that can't be read isn't taken for an empty one" with scenarios {
   with_tool(() => {
     write_file("term/autumn.txt", by_hand)
