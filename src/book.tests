@@ -48,6 +48,77 @@ expect parse(concat(["\nfriend Bo", [0xff]])) fails BadLine { number: 2, .. }
 expect parse("friend Somebody\nfriend Boo") fails BadLine { number: 2, .. }
 expect parse("fixture Ada vs Ben\nfixture Ada vs Ben") fails BadLine { number: 2, .. }
 
+const line_endings: List<Text> = ["\n", "\r", "\r\n"]
+
+// The rest of what Unicode, or some editor, takes for the end of a line.
+const other_breaks = "\u{b}\u{c}\u{1c}\u{1d}\u{1e}\u{85}\u{2028}\u{2029}"
+
+// Some lines are blank. Each match has its own score, and the friend and the fixture come anywhere.
+fn draw_book(edit rng: Rng) -> List<Text> {
+  var lines = List.filled_by(rng.below(4), goals => "match Ada {goals}-0 Ben")
+  lines.extend(["friend Mr Nobody", "fixture Ada vs Ben"])
+  lines.grow_by(rng.below(3), "")
+  rng.shuffle(edit lines)
+  lines
+}
+
+fn with_endings(edit rng: Rng, lines: [Text], endings: [Text]) -> Text {
+  var text = ""
+  for line in lines {
+    text.add(line)
+
+    // A blank line can't end with LF straight after a CR, since the two would be one ending.
+    usable = endings.filter(ending => not (text.ends_with("\r") and ending == "\n"))
+    text.add(usable[rng.below(usable.size)])
+  }
+
+  text
+}
+
+test "CR, LF and CR LF each end one line, in any mixture" {
+  var rng = random.new(each(0..300)), lines = draw_book(edit rng)
+  expect parse(with_endings(edit rng, lines, line_endings)) == parse(lines.join("\n"))
+
+  at = rng.between(0, lines.size)
+  lines.insert(at, "match Cy 2-0 cy")
+  _ = parse(with_endings(edit rng, lines, line_endings)) catch bad {
+    expect bad.number == at + 1
+    return
+  }
+
+  panic("a book with a bad line opened")
+}
+
+test "if a book opens, every match line in it is on record, whatever its line endings" {
+  var rng = random.new(1), opened = 0
+  endings = line_endings + other_breaks.char_list().map(c => "{c}")
+  for _ in 0..5000 {
+    lines = draw_book(edit rng)
+    book = parse(with_endings(edit rng, lines, rng.sample(endings, 2))) catch _ { continue }
+    expect book.reports.map(report => "match {report.summary()}")
+      == lines.filter(line => line.starts_with("match"))
+    opened += 1
+  }
+
+  expect opened > 200
+}
+
+test "any other line break between a line's words makes that line bad" {
+  line = each("friend Mr Nobody", "match Ada, Big Sam 1-0 Ben", "fixture Ada vs Ben")
+  words = line.words().list()
+  at = each(1..words.size)
+  gap = each("_", " _ ").replace("_", "{each(other_breaks.char_list())}")
+  broken = words[..at].join(" ") + gap + words[at..].join(" ")
+  expect parse("match Cy 2-0 Dev\n{broken}\n") fails BadLine { number: 2, .. }
+}
+
+test "a page break or the like is harmless at either end of a line, and isn't counted as one" {
+  gap = each("\u{b}", "\u{c}", "\u{85}", "\u{2028}", "\u{2029}")
+  text = "{gap}\n{gap} match Ada\u{a0}1-0\tBen {gap}\n"
+  expect parse(text).text() == "match Ada 1-0 Ben\n"
+  expect parse(text + "nonsense") fails BadLine { number: 3, .. }
+}
+
 test "matches are checked against the friend's name, wherever it's given" {
   expect parse("match Somebody 1-0 Ada\nfriend Boo").reports.size == 1
   expect parse("\nmatch boo 1-0 Ada\nfriend Boo") fails BadLine {
