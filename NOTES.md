@@ -29,6 +29,7 @@
 16. `undo` after a rename gives back exactly the matches and fixture that I had, even if two lines
     were joined.
 17. No reply advises me to clear my book, and `clear` warns me whenever the book loses matches.
+18. If a book opens, every match line in it is on record, whatever its line endings.
 
 ## Other rules
 - A score may be written `3-1`, `3 - 1` or `3:1`, and goals have to fit in 32 bits.
@@ -92,3 +93,4 @@
 - The book is UTF-8, with or without a byte-order mark, and the first word of a line ignores case.
   A match with the friend in it is a bad line, and so is a fixture with a name that no result could
   have, such as `Agent 47 Smith`.
+- In the book, a form feed or the like before a line's first word or after its last is just a space.

@@ -117,7 +117,9 @@ You can edit the book by hand:
 - Spaces don't separate names here, so `match Mary Jane 1-0 Big Sam` has two children.
 - In a match, a name that ends like a score needs a comma after it, as in `match Agent 47, 3-1 Ben`.
   A name whose first word is a small `v` needs `vs` before it if it comes straight after the score.
-- Blank lines and Windows line endings are fine, but the next save tidies them away.
+- A line can end with LF, CR LF or CR, in any mixture, and blank lines are fine. The next save writes
+  LF, and drops the blank lines. Any other line break between a line's words, such as a form feed or
+  U+2028, makes that line bad.
 - A book that can't be read, or has a bad line, stops the program with exit status 2, the reason
   and any line's number. The book is untouched.
 
@@ -236,6 +238,7 @@ follow the printed dotted line there, for the numbers from 1 to 1,000.
   names all along.
 - That a book reads back as the same matches, friend and fixture. The tests try awkward names in
   drawn conversations and in hand-written books, and 400 matches in a real file.
+- That every match line of a book that opens is on record, whatever its line endings.
 - That no command that a reply suggests, other than `undo`, takes a match out of the book.
 - That a kill or a power cut at any step of a save leaves the book whole, and that a failing disk, an
   edit or a second window gets a true reply. These use a simulated disk. If only a save's last sync

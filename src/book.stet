@@ -30,7 +30,8 @@ pub fn Book.text(self) -> Text {
 pub fn parse(contents: [u8]) -> Book fails BadLine {
   var book = Book {}, friend_line: Int? = none, match_lines = List<Int>()
   unmarked = contents.strip_prefix(byte_order_mark) else contents
-  for at, line in unmarked.split('\n').list() {
+  unified = unmarked.replace("\r\n", "\n").replace("\r", "\n")
+  for at, line in unified.split('\n').list() {
     number = at + 1
     match take parse_line(line, number) {
       :blank => {}
@@ -79,6 +80,12 @@ fn parse_line(line: [u8], number: Int) -> Entry fails BadLine {
 
 fn parse_entry(bytes: [u8]) -> Entry {
   text = bytes.utf8() else fail Fault { reason: "This is not UTF-8 text." }
+
+  // An editor may show this as two lines. Read as one, the second could vanish into a name.
+  if unicode.trim(text).char_list().any(c => is_other_line_break(c)) {
+    fail Fault { reason: "This has an unusual line break in it. End each line with Enter." }
+  }
+
   line = unicode.words(text).join(" ")
   if line.char_list().any(c => c.is_unsafe_to_print()) {
     fail Fault { reason: "This has control characters in it." }
@@ -92,6 +99,11 @@ fn parse_entry(bytes: [u8]) -> Entry {
     "fixture" => :fixture(fixtures.parse(rest else ""))
     else => fail Fault { reason: "Start each line with \"match\", \"friend\" or \"fixture\"." }
   }
+}
+
+// These count as whitespace, as CR and LF do, but don't end a line of the book.
+fn is_other_line_break(c: Char) -> Bool {
+  c is '\u{b}' | '\u{c}' | '\u{85}' | '\u{2028}' | '\u{2029}'
 }
 
 fn parse_friend(name: Str) -> Text {
