@@ -1,4 +1,4 @@
-// Checks a made-up season's giant-killing as a reader could, from just what the session prints.
+// Checks giant-killings as a reader could, from just what the session prints.
 import ./display { Display }
 import ./playground { Place }
 import ./session { Session }
@@ -46,4 +46,67 @@ test "the dotted line is with the three smallest in each of the first 1,000 seas
   set_time_limit(120s)
   var conversation = Session(Display {}, 1)
   expect_dotted_giant_killing(conversation.respond("season {each(1..=1000)}"))
+}
+
+test "when three children beat six in the only match, it's an upset" {
+  var conversation = Session(Display {}, 1)
+  _ = conversation.respond("Ada Ben Cy 3-0 Dev Eli Fay Gus Hal Ivo")
+  expect conversation.respond("map") == [
+    "       ╭┄┄┄┄┄┄┄┄┄┄┄┄┄┄┄┄┄┄┄┄┄┄┄ Somebody (?)",
+    "       ┆ ╭───────────────────── Cy",
+    "       ┆ │ ╭─────────────────── Ben",
+    "       ┆ │ │ ╭───────────────── Ada",
+    "       ┆ │ │ │   ╭───────────── Dev",
+    "       ┆ │ │ │   │ ╭─────────── Eli",
+    "       ┆ │ │ │   │ │ ╭───────── Fay",
+    "       ┆ │ │ │   │ │ │ ╭─────── Gus",
+    "       ┆ │ │ │   │ │ │ │ ╭───── Hal",
+    "       ┆ │ │ │   │ │ │ │ │ ╭─── Ivo",
+    "      ╔╧═╧═╧═╧═══╧═╧═╧═╧═╧═╧╗   Match 1, Bike Sheds",
+    "      ║? C B A v D E F G H I║   3  Ada, Ben, Cy",
+    "      ╚╤═╤═╤═╤═══╤═╤═╤═╤═╤═╤╝   0  Dev, Eli, Fay, Gus, Hal, Ivo",
+    "       ┆ │ │ │   │ │ │ │ │ │    UPSET: winners should have lost by 3.0.",
+    "       ┆ │ │ │   │ │ │ │ │ │    With Somebody, they'd have won by 3.0.",
+    "       ┆ │ │ │   │ │ │ │ │ │",
+    "       ╰┄┼┄┼┄┼┄┄┄┼┄┼┄┼┄┼┄┼┄┼┄┄┄ 1. Somebody, worth 6.0",
+    "         │ │ ╰───┼─┼─┼─┼─┼─┼─── 2. Ada, worth 1.0",
+    "         │ ╰─────┼─┼─┼─┼─┼─┼─── 2. Ben, worth 1.0",
+    "         ╰───────┼─┼─┼─┼─┼─┼─── 2. Cy, worth 1.0",
+    "                 ╰─┼─┼─┼─┼─┼─── 2. Dev, worth 1.0",
+    "                   ╰─┼─┼─┼─┼─── 2. Eli, worth 1.0",
+    "                     ╰─┼─┼─┼─── 2. Fay, worth 1.0",
+    "                       ╰─┼─┼─── 2. Gus, worth 1.0",
+    "                         ╰─┼─── 2. Hal, worth 1.0",
+    "                           ╰─── 2. Ivo, worth 1.0",
+    "",
+    "Follow a line downward. At ┼ go straight on. The dotted line ┆ is imaginary.",
+    "Somebody played in 1 of 1 match, and is worth 6.0 goals.",
+    "Who is it? Name them, like this: name Mr Nobody",
+    "Change here for: rankings, route NAME NAME, news, draft",
+  ]
+}
+
+test "in the only match, a draw from two short takes the friend, and a win from one short needn't" {
+  var conversation = Session(Display {}, 1)
+  _ = conversation.respond("Ada Ben Cy 1-1 Dev")
+  expect conversation.respond("rankings") == [
+    "   Line      P  W  D  L  Worth",
+    "1  Somebody  1  0  1  0    2.0  ┄┄┄┄┄┄┄┄┄┄┄┄┄┄┄┄┄┄┄┄┄┄┄┄┄┄┄┄┄┄┄┄○",
+    "2  Ada       1  0  1  0    1.0  ────────────────●",
+    "2  Ben       1  0  1  0    1.0  ────────────────●",
+    "2  Cy        1  0  1  0    1.0  ────────────────●",
+    "2  Dev       1  0  1  0    1.0  ────────────────●",
+    "Worth is the goals that a player adds to a side.",
+    "Somebody played in 1 of 1 match, and is worth 2.0 goals.",
+  ]
+
+  for line in ["clear", "Ada 1-0 Ben Cy"] { _ = conversation.respond(line) }
+  expect conversation.respond("rankings") == [
+    "   Line  P  W  D  L  Worth",
+    "1  Ada   1  1  0  0    1.5  ────────────────────────────────●",
+    "2  Ben   1  0  0  1    0.5  ──────────●",
+    "2  Cy    1  0  0  1    0.5  ──────────●",
+    "Worth is the goals that a player adds to a side.",
+    "No upsets. No sign of Somebody.",
+  ]
 }
