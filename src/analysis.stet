@@ -2,7 +2,7 @@
 // its winners' ratings, and flattered ratings hide the upset.
 import random
 import ./friend { Friend, Outcome }
-import ./league { Child, League }
+import ./league { Child, League, Side }
 import ./ratings { Tenths }
 import ./rematches
 
@@ -26,6 +26,21 @@ pub spec fn is_about(found: Analysis, played: League) -> Bool {
 
 spec fn worth(team: [Child], rated: [Tenths]) -> Int { team.sum(child => rated.get(child) else 0) }
 
+// If the only match was won or drawn by a side that was two or more children short, the friend
+// played for them. Each child is worth a goal, and the friend the shortfall plus the margin.
+pub spec fn explains_lone_giant_killing(found: Analysis, played: League) -> Bool {
+  [game] = played.matches else return true
+  every side: Side {
+    shortfall = game.team(side.other()).players.size - game.team(side).players.size
+    lead = Int(game.team(side).goals) - Int(game.team(side.other()).goals)
+    if shortfall >= 2 and lead >= 0 {
+      found.friend.sides.get(0) == some(some(side))
+        and found.friend.strength == 10 * (shortfall + lead)
+        and found.ratings.all(rating => rating == 10)
+    }
+  }
+}
+
 // The squared error that an appearance has to remove to be believed. Without this, the search
 // would bend the ratings to turn ordinary luck into upsets.
 const cost_of_appearance = F64(friend.least_upset * friend.least_upset)
@@ -39,6 +54,7 @@ const rounds_per_guess = 30
 // from a fixed seed, so the same matches always get the same answer.
 pub fn analyze(played: League) -> Analysis {
   claim is_about(result, played)
+  claim explains_lone_giant_killing(result, played)
 
   are_usual = List.filled_by(played.matches.size, at => rematches.went_as_usual(played, at))
   var rng = random.new(0)

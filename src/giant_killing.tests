@@ -1,6 +1,7 @@
 // Checks giant-killings as a reader could, from just what the session prints.
 import ./display { Display }
-import ./playground { Place }
+import ./playground { Place, class_of }
+import ./reports { Goals, Report }
 import ./session { Session }
 import ./tracer { captions, trace_all }
 
@@ -109,4 +110,26 @@ test "in the only match, a draw from two short takes the friend, and a win from 
     "Worth is the goals that a player adds to a side.",
     "No upsets. No sign of Somebody.",
   ]
+}
+
+test "the dotted line is with any side that wins or draws the only match from two or more short" {
+  (few, shortfall) = (each(1, 2, 3, 7), each(2, 3, 4, 9, 16))
+  (conceded, lead): (Goals, Goals) = (each(0, 2), each(0, 1, 2, 3, 4, 12, 4_000_000_000))
+  class = class_of(2 * few + shortfall)
+  (short, full) = (class[..few], class[few..])
+  place = each(Place.home, Place.away)
+  report = if place == :home {
+    Report { home: short, home_goals: conceded + lead, away_goals: conceded, away: full }
+  } else {
+    Report { home: full, home_goals: conceded, away_goals: conceded + lead, away: short }
+  }
+
+  var conversation = Session(Display {}, 1)
+  _ = conversation.respond(report.summary())
+  journeys = trace_all(conversation.respond("map"))
+  expect journeys.filter(journey => journey.is_dotted).map(journey => journey.places) == [[place]]
+  for journey in journeys {
+    worth = if journey.is_dotted { shortfall + Int(lead) } else { 1 }
+    expect journey.end.ends_with(", worth {worth}.0")
+  }
 }

@@ -12,6 +12,7 @@ pub type Network {
 }
   // Whatever is drawn from a network, its friend was found from its own scores and ratings.
   claim analysis.is_about(@analysis, @league)
+  claim analysis.explains_lone_giant_killing(@analysis, @league)
 
 pub fn Network.new(reported: [Report], friend_name: Str) -> Network {
   claim league.records(result.league, reported)
