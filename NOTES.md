@@ -30,6 +30,8 @@
     were joined.
 17. No reply advises me to clear my book, and `clear` warns me whenever the book loses matches.
 18. If a book opens, every match line in it is on record, whatever its line endings.
+19. When the only match is won or drawn by a side that was two or more children short, the dotted
+    line is with them.
 
 ## Other rules
 - A score may be written `3-1`, `3 - 1` or `3:1`, and goals have to fit in 32 bits.

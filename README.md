@@ -139,6 +139,11 @@ that sends it around in a circle: the ratings for a friend worth 4.3 call for on
 other way about. The printed friend is still the best for the printed ratings, but a rating can be
 about 0.1 from the fit for that friend.
 
+One case has a simpler rule. If just one match is on record, and a side that was two or more children
+short won or drew it, the friend played for that side. Every child is then worth 1.0, and the friend
+is worth the shortfall plus the margin: 6.0 when three beat six 3-0. **A second match can change
+this, and narrow giant-killings, narrow odd results and draws in rematches can be missed.**
+
 ## How sure it is
 **The dotted line explains the upsets, but it isn't evidence that anyone played.** Luck makes upsets
 too, and the tool can't tell the difference. The tests measure this on 200 seasons of each kind:
@@ -168,8 +173,9 @@ The friend, given the matches on record and the children's ratings:
 - With those ratings, no other strength or choice of upsets to play in fits the scores better, as
   measured by squared error.
 
-The ratings decide which matches are upsets, and aren't proved to be good ones. So a result that
-surprises you may not count as an upset.
+When the only match is won or drawn by a side that was two or more children short, the friend is
+found on that side, with the worths given above. Otherwise the ratings decide which matches are
+upsets, and aren't proved to be good ones. So a result that surprises you may not count as an upset.
 
 The maps, as they are laid out on a grid of cells before being printed:
 - The season's map has one interchange for each match, in order. Each child is on the side that was

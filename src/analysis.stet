@@ -2,7 +2,7 @@
 // its winners' ratings, and flattered ratings hide the upset.
 import random
 import ./friend { Friend, Outcome }
-import ./league { Child, League, Side }
+import ./league { Child, League, Match, Side }
 import ./ratings { Tenths }
 import ./rematches
 
@@ -56,6 +56,8 @@ pub fn analyze(played: League) -> Analysis {
   claim is_about(result, played)
   claim explains_lone_giant_killing(result, played)
 
+  if played.matches is [game] and is_giant_killing(game) { return credit_to_friend(played) }
+
   are_usual = List.filled_by(played.matches.size, at => rematches.went_as_usual(played, at))
   var rng = random.new(0)
   var best = settle(played, List.filled(played.matches.size, false))
@@ -67,11 +69,36 @@ pub fn analyze(played: League) -> Analysis {
   finish(played, best)
 }
 
+// Whether a side that was two or more children short won or drew.
+fn is_giant_killing(game: Match) -> Bool {
+  extra = game.home.players.size - game.away.players.size
+  extra.abs() >= 2 and extra.sign() != game.margin().sign()
+}
+
+// The search would excuse a lone giant-killing by rating its winners as stars, on no other
+// evidence. So the children are left as newcomers, and the friend makes up the whole difference.
+fn credit_to_friend(played: League) -> Analysis {
+  proved require played.matches.size == 1
+  claim is_about(result, played) and explains_lone_giant_killing(result, played)
+
+  found = explain_by(played, List.filled(played.children.size, ratings.newcomer), [none])
+  spec game = played.matches[0]
+  prove worth(game.home.players, found.ratings) == 10 * game.home.players.size
+  prove worth(game.away.players, found.ratings) == 10 * game.away.players.size
+  proof friend.fills_a_lone_upset(found.friend, found.outcomes)
+  found
+}
+
 // Rates the children on these margins, and then finds the friend that suits those ratings.
 fn explain(played: League, take earned: List<Tenths?>) -> Analysis {
   claim is_about(result, played)
 
-  rated = ratings.fit(played.children.size, played.matches, earned)
+  explain_by(played, ratings.fit(played.children.size, played.matches, earned), earned)
+}
+
+fn explain_by(played: League, take rated: List<Tenths>, take earned: List<Tenths?>) -> Analysis {
+  claim is_about(result, played) and result.ratings == rated
+
   outcomes = played.matches.map(game => Outcome {
     predicted: ratings.predicted_margin(game, rated),
     real: ratings.real_margin(game),

@@ -173,6 +173,23 @@ spec fn total_gain(surprises: [Int], strength: Int) -> Int {
   surprises.sum(surprise => gain_of(surprise, strength))
 }
 
+// With just one upset to explain, the best friend is the one who leaves no error at all.
+pub proof fn fills_a_lone_upset(found: Friend, outcomes: [Outcome]) {
+  require outcomes.size == 1 and accounts_for(found, outcomes)
+  require outcomes[0].miss() <= Int.max_value()
+  claim if outcomes[0].upset_by() is some(side) {
+    found.sides[0] == side and found.strength == outcomes[0].miss()
+  }
+
+  spec outcome = outcomes[0]
+  if outcome.upset_by() is not none {
+    prove total_error(outcomes, outcome.miss()) == 0
+    prove total_error(outcomes, found.strength) == least_error(outcome, found.strength)
+    prove error(outcome, found.strength, found.sides[0]) == least_error(outcome, found.strength)
+    prove outcome.real == outcome.predicted + help(found.strength, found.sides[0])
+  }
+}
+
 proof fn gain_is_error_removed(outcomes: [Outcome], surprises: [Int], strength: Int) {
   require surprises.size == outcomes.size
   require every at, outcome in outcomes {
