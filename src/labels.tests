@@ -1,6 +1,8 @@
 // Checks the names that are written beside the track, from just what a session prints.
+import random
 import ./display { Display }
 import ./session { Session }
+import ./tracer { trace_all }
 
 fn session_after(lines: [Text], columns: Int = 80) -> Session {
   var conversation = Session(Display { columns }, 1)
@@ -36,4 +38,34 @@ test "Sam (B) isn't taken for the line whose badge is B" {
     "     ╰───┼───── 1. Sam (B), worth 1.2",
     "         ╰───── 3. Ben, worth 0.8",
   ]
+}
+
+const stems: List<Text> = ["Sam", "sid", "Ben", "Bo (S) Li", "Émile", "小明"]
+const tails = "| (B)| (S)| (d)|(B)| (7)| (?)| (小)| (()| ())| (Jr)| ()| (B) (S)| (B).| [B]"
+
+// The tracer expects each line to show the badge that its label gives, at each of its interchanges.
+test "whatever the names, the label at the top of a line gives its name and its badge" {
+  var rng = random.new(each(0..200))
+  all = stems.flat_map(stem => tails.split('|').map(tail => "{stem}{tail}"))
+  cast = rng.sample(all, 5)
+  var conversation =
+    session_after(["name {cast[0]}", "{cast[1]} 2-0 {cast[2..].join(", ")}"], columns: each(40, 80))
+
+  for (line, shown) in [("map", 5), ("route {cast[1]}, {cast[2]}", 3), ("draft", 5)] {
+    journeys = trace_all(conversation.respond(line))
+    expect journeys.map(journey => journey.name()).sorted() == cast[..shown].sorted()
+  }
+}
+
+test "a name that ends with one character in round brackets gets its badge, even the same one" {
+  (name, label) = each(
+    ("Sam (S)", "Sam (S) (S)"),
+    ("Sam(B)", "Sam(B) (S)"),
+    ("Sam (e\u{301})", "Sam (e\u{301}) (S)"),
+    ("Sam (Jr)", "Sam (Jr)"),
+    ("Sam (B) Li", "Sam (B) Li"),
+    ("Sam ()", "Sam ()"),
+    ("Sam [B]", "Sam [B]"),
+  )
+  expect trace_all(session_after(["{name}, 1-0 Ben"]).respond("map"))[0].start == label
 }

@@ -8,12 +8,17 @@ type Heading = down | left | right
 // `places` has where the line was at each interchange, and `end` is "" if it runs off the bottom.
 pub data Journey { start: Text, places: List<Place>, end: Text, is_dotted: Bool }
 
-// The labels at a line's start are "Ada" for the badge A, and "Abe (B)" for any other.
-pub fn Journey.name(self) -> Text { @start.cut_text(" (").0 }
-
-pub fn Journey.badge(self) -> Char {
-  unicode.upper(@start.cut_text(" (").1 else @start).char_list()[0]
+// A label gives its line's badge as its last thing, if that's one character in brackets, as in
+// "Abe (B)". Otherwise the badge is its initial.
+fn Journey.bracketed(self) -> Char? {
+  if @start.char_list() is [.., '(', c, ')'] { c } else { none }
 }
+
+pub fn Journey.name(self) -> Text {
+  if @bracketed() is some(c) { @start.trim_suffix(" ({c})") } else { @start }
+}
+
+pub fn Journey.badge(self) -> Char { @bracketed() else unicode.upper(@start).char_list()[0] }
 
 const track_marks = "│┆─┄┼╭╮╰╯╧╤"
 
