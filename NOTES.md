@@ -32,6 +32,8 @@
 18. If a book opens, every match line in it is on record, whatever its line endings.
 19. When the only match is won or drawn by a side that was two or more children short, the dotted
     line is with them.
+20. The label at the top of a line tells me its badge: the last thing in it if that's one character
+    in brackets, or else its initial.
 
 ## Other rules
 - A score may be written `3-1`, `3 - 1` or `3:1`, and goals have to fit in 32 bits.
@@ -61,8 +63,9 @@
 - Without an upset there is no dotted line, and the friend can't be ranked or picked.
 - Equal ratings share a rank. Pulling ahead from level counts as overtaking, and a child's first
   match doesn't. Earlier ratings leave out the friend's goals, as they are known now.
-- Inside an interchange a line shows its badge: the child's initial, or else the character in
-  brackets after the name. No two lines share one, until a crowd of over 35 runs out and shares `●`.
+- Inside an interchange a line shows its badge. No two lines share one, until a crowd of over 35 runs
+  out and shares `●`. A name that ends with one character in round brackets always has its badge
+  added, even as in `Sam (S) (S)`. A letter with its accents is one character.
 - A map fits the terminal's width as it's drawn, or 80 columns in a pipe. A caption that doesn't
   fit becomes a footnote, and a map whose lines don't fit says how wide a window it needs.
 - The track's width depends only on the number of lines. Names of up to 16 columns stay beside it in

@@ -57,7 +57,9 @@ Type `season` for a made-up season, or type your own results:
        ╰───────────────── 6. Cy, worth 0.1
 ```
 
-Follow a line downward, and go straight on at each `┼`. The dotted line is the friend's.
+Follow a line downward, and go straight on at each `┼`. The dotted line is the friend's. Inside an
+interchange a line shows its badge, which the label at its top gives: the last thing in it if that's
+one character in brackets, or else its initial. So `Sam (B) (S)` is a child called Sam (B), shown as S.
 
 | Type | To |
 |-|-|
