@@ -69,3 +69,29 @@ test "a name that ends with one character in round brackets gets its badge, even
   )
   expect trace_all(session_after(["{name}, 1-0 Ben"]).respond("map"))[0].start == label
 }
+
+test "Christopher-John stays beside a track of 26 lines in 80 columns" {
+  result = "Christopher-John A B D E F G H I J K L M 1-1 N O P Q R S T U V W X Y Z"
+  printed = session_after([result]).respond("map")
+  expect not printed.any(row => row.contains("["))
+
+  margin = printed
+    .map(row => row.char_list())
+    .filter(row => row.size > 64)
+    .map(row => row[64..].map(c => "{c}").join(""))
+  expect margin[26..38] == [
+    "Match 1, Bike",
+    "Sheds",
+    "1",
+    "Christopher-John",
+    "A, B, D, E, F,",
+    "G, H, I, J, K,",
+    "L, M",
+    "1 N, O, P, Q, R,",
+    "S, T, U, V, W,",
+    "X, Y, Z",
+    "1.",
+    "Christopher-John",
+  ]
+  expect margin[38..40] == ["worth 1.0", "1. A, worth 1.0"]
+}
