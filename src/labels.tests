@@ -1,8 +1,9 @@
 // Checks the names that are written beside the track, from just what a session prints.
 import random
+import unicode
 import ./display { Display }
 import ./session { Session }
-import ./tracer { trace_all }
+import ./tracer { captions, trace_all }
 
 fn session_after(lines: [Text], columns: Int = 80) -> Session {
   var conversation = Session(Display { columns }, 1)
@@ -94,4 +95,69 @@ test "Christopher-John stays beside a track of 26 lines in 80 columns" {
     "Christopher-John",
   ]
   expect margin[38..40] == ["worth 1.0", "1. A, worth 1.0"]
+}
+
+// Some have wide letters, and some end with a full stop of their own.
+fn draw_name(edit rng: random.Rng, initial: Str, width: Int) -> Text {
+  ending = ["", ".", "..", "小明", "e\u{301}"][rng.below(5)]
+  unicode.pad_end(initial, width - unicode.display_width(ending)).replace(" ", "x") + ending
+}
+
+// All that is written beside the track of each kind of map, given this much room there. `cast` is
+// four children and then the friend, who has one upset to explain and one that's too small.
+fn written_with(cast: [Text], room: Int) -> List<Text> {
+  [ada, ben, cy, dev, friend] = cast else panic("there are five names")
+  var conversation = session_after(["name {friend}"])
+  for score in ["3-0", "3-0", "0-2"] { _ = conversation.respond("{ada}, {score} {ben}") }
+  for score in ["3-0", "3-0", "0-12"] { _ = conversation.respond("{cy}, {score} {dev}") }
+  for line in ["{ada}, {cy} 6-0 {ben}, {dev}", "draft", friend, ben] {
+    _ = conversation.respond(line)
+  }
+
+  var written = List<Text>()
+  for (line, line_count) in [("draft", 5), ("route {cy}, {dev}", 3), ("cancel", 0), ("map", 5)] {
+    conversation.show_on(Display { columns: room + 12 + 2 * line_count })
+    printed = conversation.respond(line)
+    if line_count == 0 { continue }
+    written.append(captions(printed))
+    for journey in trace_all(printed) { written.extend([journey.start, journey.end]) }
+    if cast.all(name => unicode.display_width(name) <= room) {
+      expect not printed.any(row => row.contains("["))
+      expect printed
+        .filter(row => row.starts_with(" "))
+        .all(row => unicode.display_width(row) <= room + 12 + 2 * line_count)
+    }
+  }
+
+  written
+}
+
+test "a name that fits stays beside the track, and loses only a mark that follows a full row" {
+  var rng = random.new(each(0..40))
+  room = each(16, 17, 24)
+  cast = ["A", "B", "C", "A2", "F"].map(initial => {
+    draw_name(edit rng, initial, room - max(rng.between(-2, 2), 0))
+  })
+
+  in_full = written_with(cast, 200)
+  for phrase in ["With {cast[4]},", "job for {cast[4]}.", "You: {cast[4]},", "{cast[0]}, worth"] {
+    expect in_full.any(label => label.contains(phrase))
+  }
+
+  filling = cast.filter(name => unicode.display_width(name) == room)
+  expect written_with(cast, room) == in_full.map(label => {
+    label.words()
+      .map(word => {
+        "{filling.first_where(name => word == "{name}," or word == "{name}.") else word}"
+      })
+      .join(" ")
+  })
+}
+
+test "a name that is too wide keeps all of itself in a footnote, even its own full stop" {
+  var rng = random.new(each(0..20))
+  var cast: List<Text> = ["Ada", "Ben", "Cy", "Dev", "Friend"]
+  at = each(0..5)
+  cast[at] = draw_name(edit rng, cast[at], 17)
+  expect written_with(cast, 16) == written_with(cast, 200)
 }
