@@ -70,6 +70,8 @@
   fit becomes a footnote, and a map whose lines don't fit says how wide a window it needs.
 - The track's width depends only on the number of lines. Names of up to 16 columns stay beside it in
   a window of 28 columns and two more for each line, which is up to 26 lines in 80 columns.
+  Where a name, or a word of one, fills its row, the comma or full stop that would follow it is left
+  off. A full stop that is part of the name never is.
 - You pick first, and get any odd one out. Each pick redraws the map from the last match on, and
   `map` draws all of it. The matches can't be changed meanwhile, and that is the first thing that
   `score`, `season` or `rename` is refused for.

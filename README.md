@@ -225,8 +225,9 @@ follow the printed dotted line there, for the numbers from 1 to 1,000.
   there once, from its name to the end. The tests follow the printed characters, without color, for
   classes of 2 to 40 and for 200 matches of a class of 30.
 - That the printed track of a map, a route or a draft fits in 80 columns for up to 30 children, with
-  no request for a wider window, and that short names stay beside it where there is room. Footnotes
-  under a map can be wider.
+  no request for a wider window, and that names of up to 16 columns stay beside it where there is
+  room. Footnotes under a map can be wider.
+- That the label at the top of a line gives its badge, even if the name has brackets.
 - That the printed worths and captions are the figures that were used. The tests check the friend's
   rules again from just the typed results and the printed map.
 - The ratings, against a slower solver.

@@ -5,7 +5,18 @@ import ./grid { Cell, Grid, Move }
 import ./layout { Sides }
 import ./league { Player }
 
-pub data Label { text: Text, ink: Ink = :plain }
+// A name can end with a full stop of its own, so a label has to say if it adds one after a name.
+pub data Label { text: Text, ink: Ink = :plain, adds_full_stop: Bool = false }
+
+// A name that fills its row does without the comma or full stop that would follow it.
+fn Label.wrap(self, room: Int) -> List<Label> {
+  rows = display.wrap(@text, room)
+  List.filled_by(rows.size, at => {
+    mark = if @adds_full_stop and at == rows.size - 1 { "." } else { "," }
+    is_too_wide = unicode.display_width(rows[at]) > room
+    Label { text: if is_too_wide { rows[at].trim_suffix(mark) } else { rows[at] }, ink: @ink }
+  })
+}
 
 // The badge stands for the line inside an interchange.
 pub data Line { player: Player, badge: Char, name: Text }
@@ -114,10 +125,7 @@ fn Sheet.start_row(edit self, caption: [Label]) {
 // A caption mustn't be left for the terminal to wrap, since that would cut every line.
 fn Sheet.fit_to_margin(edit self, caption: [Label]) -> List<Label> {
   room = @screen.columns - track_columns(@width) - 1
-  wrapped = caption.flat_map(label => {
-    display.wrap(label.text, room).map(text => Label { text, ink: label.ink })
-  })
-
+  wrapped = caption.flat_map(label => label.wrap(room))
   if room >= narrowest_caption and wrapped.all(label => unicode.display_width(label.text) <= room) {
     return wrapped
   }

@@ -133,7 +133,7 @@ fn explain_upset(known: Network, at: Int) -> List<Label> {
   who = if outcome.real == 0 { "underdogs" } else { "winners" }
   upset = Label { text: "UPSET: {who} should have {verdict(alone)}.", ink: :bold }
   if known.side_in(at, :friend) is none {
-    return [upset, Label { text: "Too small a job for {known.friend_name}." }]
+    return [upset, Label { text: "Too small a job for {known.friend_name}.", adds_full_stop: true }]
   }
 
   helped = verdict(alone + known.rating(:friend))
