@@ -1,10 +1,7 @@
 # Notes
 
 ## Open questions
-- **Should `rename` refuse a new name that is just other known names in a row?** It does, as a
-  result would: `rename Bne, Ada Ben` is taken for a missed comma. Otherwise a later
-  `Ada Ben 2-0 Cy` would go to that one child without a word. The name that is being replaced
-  doesn't count, so Mary can become Mary Jane even though there is a Jane.
+None.
 
 ## Rules that must always hold
 1. I can follow every line from top to bottom, through every crossing, even without color.
@@ -88,6 +85,8 @@
 - `rename` won't join two children who are in the same match, or both in the fixture, and says which
   match is the first. Nor will it give a child the friend's name, or one that no result could have,
   such as `Agent 47 Smith`. Any of those would leave a book that doesn't open.
+- `rename` refuses a new name that is just other known names in a row, as a missed comma. The name
+  that is being replaced doesn't count, so Mary can become Mary Jane even though there is a Jane.
 - A rename's first name is looked for before its second is judged, and a missed comma comes last.
 - A join leaves the second child's own entries spelled as they were, so the map has whichever
   spelling comes first. A second name that is only in the fixture isn't known, so no join is

@@ -82,6 +82,9 @@ lists any names that weren't known, so that you can `undo` a slip such as `Bne`.
 just known names in a row is refused as a missed comma. So once Mary and Jane are known, a new Mary
 Jane has to be written Mary-Jane.
 
+`news` retells the past as it's now understood. A later match can change what an earlier one meant,
+so it may not announce an overtaking that the rankings showed at the time.
+
 Lines are colored on a terminal unless `NO_COLOR` is set, and `--color on` or `--color off`
 overrides that. `--seed 1` repeats the same luck.
 
@@ -129,6 +132,8 @@ A change is refused if it can't be saved, or if an editor or a second window has
 since this one last read or saved it. Then quit and open it again. Two windows take turns to save,
 but an editor doesn't, so an edit that lands in the very instant of a save can be lost.
 
+A save replaces the file. So if the book has a hard link, its other name keeps the old season.
+
 ## How it finds the friend
 Each child is worth some goals, and a side should win by the difference between the two totals.
 The ratings are a least-squares fit to the real margins, pulled toward 1.0 each. An upset is a win
@@ -140,6 +145,9 @@ Usually it has then settled. But ratings are rounded to tenths, and in about one
 that sends it around in a circle: the ratings for a friend worth 4.3 call for one worth 4.4, and the
 other way about. The printed friend is still the best for the printed ratings, but a rating can be
 about 0.1 from the fit for that friend.
+
+The friend has one strength for the whole season, and stays out of an upset of at most half of that.
+So one rout can take the friend out of smaller upsets, even other children's.
 
 One case has a simpler rule. If just one match is on record, and a side that was two or more children
 short won or drew it, the friend played for that side. Every child is then worth 1.0, and the friend
@@ -234,8 +242,8 @@ follow the printed dotted line there, for the numbers from 1 to 1,000.
 - Fitting the ratings and the friend together, which is a search and can miss the best pair. Of
   1,000 drawn seasons, at least 990 settle exactly, and in the rest no rating is more than 0.1 out.
 - That when two sides of equal size keep meeting, and just one result goes the other way, the friend
-  is in that match and no other. The tests cover usual wins by three goals or more. With closer
-  ones, the friend may not be found at all.
+  is in that match and no other. The tests cover seasons of just those matches, with usual wins by
+  three goals or more. With closer ones, or a rout elsewhere, the friend may not be found in it.
 - That a reply's second line lists the new names, in the order typed, and that a missed comma is
   refused. The tests compare drawn conversations with a plain reading of both rules.
 - Keeping the list of results through `remove`, `clear` and `undo`, finding a player by name, and
