@@ -82,9 +82,11 @@ fn credit_to_friend(played: League) -> Analysis {
   claim is_about(result, played) and explains_lone_giant_killing(result, played)
 
   found = explain_by(played, List.filled(played.children.size, ratings.newcomer), [none])
+
+  // Each side is worth its head count, so the short one should have lost by its shortfall.
   spec game = played.matches[0]
   prove worth(game.home.players, found.ratings) == 10 * game.home.players.size
-  prove worth(game.away.players, found.ratings) == 10 * game.away.players.size
+    and worth(game.away.players, found.ratings) == 10 * game.away.players.size
   proof friend.fills_a_lone_upset(found.friend, found.outcomes)
   found
 }

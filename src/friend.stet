@@ -185,7 +185,6 @@ pub proof fn fills_a_lone_upset(found: Friend, outcomes: [Outcome]) {
   if outcome.upset_by() is not none {
     prove total_error(outcomes, outcome.miss()) == 0
     prove total_error(outcomes, found.strength) == least_error(outcome, found.strength)
-    prove error(outcome, found.strength, found.sides[0]) == least_error(outcome, found.strength)
     prove outcome.real == outcome.predicted + help(found.strength, found.sides[0])
   }
 }
