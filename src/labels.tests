@@ -41,7 +41,7 @@ test "Sam (B) isn't taken for the line whose badge is B" {
   ]
 }
 
-const stems: List<Text> = ["Sam", "sid", "Ben", "Bo (S) Li", "Émile", "小明"]
+const stems: List<Text> = ["Sam", "sid", "Ben", "Bo (S) Li", "Émile", "E\u{301}va", "小明"]
 const tails = "| (B)| (S)| (d)|(B)| (7)| (?)| (小)| (()| ())| (Jr)| ()| (B) (S)| (B).| [B]"
 
 // The tracer expects each line to show the badge that its label gives, at each of its interchanges.
@@ -56,6 +56,11 @@ test "whatever the names, the label at the top of a line gives its name and its 
     journeys = trace_all(conversation.respond(line))
     expect journeys.map(journey => journey.name()).sorted() == cast[..shown].sorted()
   }
+}
+
+test "an initial whose accent was typed separately isn't taken for the accented badge" {
+  journeys = trace_all(session_after(["E\u{301}va 1-0 Émile"]).respond("map"))
+  expect journeys.map(journey => journey.start) == ["E\u{301}va (E)", "Émile"]
 }
 
 test "a name that ends with one character in round brackets gets its badge, even the same one" {

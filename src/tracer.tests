@@ -9,7 +9,7 @@ type Heading = down | left | right
 pub data Journey { start: Text, places: List<Place>, end: Text, is_dotted: Bool }
 
 // A label gives its line's badge as its last thing, if that's one character in brackets, as in
-// "Abe (B)". Otherwise the badge is its initial.
+// "Abe (B)". Otherwise the badge is its initial, with any accent, however that was typed.
 fn Journey.bracketed(self) -> Char? {
   if @start.char_list() is [.., '(', c, ')'] { c } else { none }
 }
@@ -18,7 +18,7 @@ pub fn Journey.name(self) -> Text {
   if @bracketed() is some(c) { @start.trim_suffix(" ({c})") } else { @start }
 }
 
-pub fn Journey.badge(self) -> Char { @bracketed() else unicode.upper(@start).char_list()[0] }
+pub fn Journey.badge(self) -> Char { @bracketed() else unicode.nfc(unicode.upper(@start)).char_list()[0] }
 
 const track_marks = "│┆─┄┼╭╮╰╯╧╤"
 
