@@ -60,9 +60,9 @@ None.
 - Without an upset there is no dotted line, and the friend can't be ranked or picked.
 - Equal ratings share a rank. Pulling ahead from level counts as overtaking, and a child's first
   match doesn't. Earlier ratings leave out the friend's goals, as they are known now.
-- Inside an interchange a line shows its badge. No two lines share one, until a crowd of over 35 runs
-  out and shares `●`. A name that ends with one character in round brackets always has its badge
-  added, even as in `Sam (S) (S)`. A letter with its accents is one character.
+- Inside an interchange a line shows its badge. No two lines share one, until a crowd of over 35
+  runs out and shares `●`. A name that ends with one character in round brackets always has its
+  badge added, even as in `Sam (S) (S)`. A letter with its accents is one character.
 - A map fits the terminal's width as it's drawn, or 80 columns in a pipe. A caption that doesn't
   fit becomes a footnote, and a map whose lines don't fit says how wide a window it needs.
 - The track's width depends only on the number of lines. Names of up to 16 columns stay beside it in

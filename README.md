@@ -59,7 +59,7 @@ Type `season` for a made-up season, or type your own results:
 
 Follow a line downward, and go straight on at each `┼`. The dotted line is the friend's. Inside an
 interchange a line shows its badge, which the label at its top gives: the last thing in it if that's
-one character in brackets, or else its initial. So `Sam (B) (S)` is a child called Sam (B), shown as S.
+one character in brackets, or else its initial. So `Sam (B) (S)` is Sam (B), shown as S.
 
 | Type | To |
 |-|-|
@@ -122,9 +122,9 @@ You can edit the book by hand:
 - Spaces don't separate names here, so `match Mary Jane 1-0 Big Sam` has two children.
 - In a match, a name that ends like a score needs a comma after it, as in `match Agent 47, 3-1 Ben`.
   A name whose first word is a small `v` needs `vs` before it if it comes straight after the score.
-- A line can end with LF, CR LF or CR, in any mixture, and blank lines are fine. The next save writes
-  LF, and drops the blank lines. Any other line break between a line's words, such as a form feed or
-  U+2028, makes that line bad.
+- A line can end with LF, CR LF or CR, in any mixture, and blank lines are fine. The next save
+  writes LF, and drops the blank lines. Any other line break between a line's words, such as a form
+  feed or U+2028, makes that line bad.
 - A book that can't be read, or has a bad line, stops the program with exit status 2, the reason
   and any line's number. The book is untouched.
 
@@ -149,10 +149,10 @@ about 0.1 from the fit for that friend.
 The friend has one strength for the whole season, and stays out of an upset of at most half of that.
 So one rout can take the friend out of smaller upsets, even other children's.
 
-One case has a simpler rule. If just one match is on record, and a side that was two or more children
-short won or drew it, the friend played for that side. Every child is then worth 1.0, and the friend
-is worth the shortfall plus the margin: 6.0 when three beat six 3-0. **A second match can change
-this, and narrow giant-killings, narrow odd results and draws in rematches can be missed.**
+One case has a simpler rule. If just one match is on record, and a side that was two or more
+children short won or drew it, the friend played for that side. Every child is then worth 1.0, and
+the friend is worth the shortfall plus the margin: 6.0 when three beat six 3-0. **A second match can
+change this, and narrow giant-killings, narrow odd results and draws in rematches can be missed.**
 
 ## How sure it is
 **The dotted line explains the upsets, but it isn't evidence that anyone played.** Luck makes upsets
@@ -256,7 +256,7 @@ follow the printed dotted line there, for the numbers from 1 to 1,000.
 - That a book reads back as the same matches, friend and fixture. The tests try awkward names in
   drawn conversations and in hand-written books, and 400 matches in a real file.
 - That every match line of a book that opens is on record, whatever its line endings.
-- That no command that a reply suggests, other than `undo`, takes a match out of the book.
+- That no command that a reply tells you to type, other than `undo`, takes a match out of the book.
 - That a kill or a power cut at any step of a save leaves the book whole, and that a failing disk, an
   edit or a second window gets a true reply. These use a simulated disk. If only a save's last sync
   fails, the change counts as saved, though a power cut could still take it back.

@@ -70,13 +70,16 @@ pub fn lines(known: Network, shown: [Player]) -> List<Line> {
   shown.map(player => {
     badge = if player is :child(child) { letters[child] } else { '?' }
     name = known.name(player)
-    is_clear = unicode.upper(name).starts_with("{badge}") and not ends_like_a_badge(name)
-    Line { player, badge, name: if is_clear { name } else { "{name} ({badge})" } }
+    Line { player, badge, name: if needs_badge(name, badge) { "{name} ({badge})" } else { name } }
   })
 }
 
-// As "Sam (B)" does. A reader would take that for the badge, and not the initial.
-fn ends_like_a_badge(name: Str) -> Bool { unicode.graphemes(name).list() is [.., "(", _, ")"] }
+// A reader takes a name's initial for its badge, unless the name ends as "Sam (B)" does.
+fn needs_badge(name: Str, badge: Char) -> Bool {
+  capitals = unicode.upper(name)
+  unicode.first_graphemes(capitals, 1) != "{badge}"
+    or unicode.graphemes(name).list() is [.., "(", _, ")"]
+}
 
 // An initial goes to the first child who has it, and the others get a letter that is left over.
 // In a crowd that has used every letter and digit, the rest share a dot.

@@ -18,7 +18,9 @@ pub fn Journey.name(self) -> Text {
   if @bracketed() is some(c) { @start.trim_suffix(" ({c})") } else { @start }
 }
 
-pub fn Journey.badge(self) -> Char { @bracketed() else unicode.nfc(unicode.upper(@start)).char_list()[0] }
+pub fn Journey.badge(self) -> Char {
+  @bracketed() else unicode.nfc(unicode.upper(@start)).char_list()[0]
+}
 
 const track_marks = "│┆─┄┼╭╮╰╯╧╤"
 
