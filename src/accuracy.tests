@@ -3,7 +3,7 @@
 import random { Rng }
 import ./analysis
 import ./league { League, Side }
-import ./playground { class_of }
+import ./helpers/playground { class_of }
 import ./reports { Goals, Report }
 
 const seasons = 200

@@ -1,4 +1,4 @@
-import ./playground { FewGoals, Lunchtime, class_of, free_for_all, league_of, reports_of }
+import ./helpers/playground { FewGoals, Lunchtime, class_of, free_for_all, league_of, reports_of }
 import ./reports { Goals, Report }
 import ./season { Season }
 

@@ -1,12 +1,11 @@
 // Checks the friend as a reader could: from the typed results, and the worths and the dotted line
 // on the printed map. Nothing here looks inside the program.
 import random
-import ./display { Display }
-import ./playground { Lunchtime, Place, class_of, free_for_all, reports_of }
+import ./helpers/conversations { session_after_results }
+import ./helpers/playground { Lunchtime, Place, class_of, free_for_all, reports_of }
 import ./reports { Report }
 import ./season
-import ./session { Session }
-import ./tracer { Journey, captions, trace_all }
+import ./helpers/tracer { Journey, captions, trace_all }
 
 // A line ends at a label such as "3. Ada, worth -0.5". All figures here are in tenths of a goal.
 fn worth(journey: Journey) -> Int {
@@ -36,8 +35,7 @@ fn verdict(lead: Int) -> Text {
 }
 
 fn audit(reported: [Report]) {
-  var conversation = Session(Display {}, 1)
-  for report in reported { _ = conversation.respond(report.summary()) }
+  var conversation = session_after_results(reported)
   printed = conversation.respond("map")
   (journeys, written) = (trace_all(printed), captions(printed))
   upsets = reported.map(report => upset_in(report, journeys))

@@ -1,6 +1,5 @@
 import random { Rng }
-import ./display { Display }
-import ./session { Session }
+import ./helpers/conversations { session_after }
 
 test "a book is written with the friend first and the fixture last" {
   text = "friend Mr Nobody\nmatch Ada, Ben 3-1 Cy, Dev\nfixture Ada, Cy vs Ben, Dev\n"
@@ -141,11 +140,7 @@ test "a name that could be taken for part of the score is set apart from it" {
 }
 
 test "a friend who took the name of a child in the fixture doesn't spoil the book" {
-  var conversation = Session(Display {}, 1)
-  for line in ["Ada 1-0 Ben", "draft", "Ben", "remove 1", "name Ada"] {
-    _ = conversation.respond(line)
-  }
-
+  var conversation = session_after(["Ada 1-0 Ben", "draft", "Ben", "remove 1", "name Ada"])
   expect conversation.book().text() == "friend Ada\nfixture Ben vs Ada\n"
   expect parse(conversation.book().text()) == conversation.book()
 }
@@ -183,7 +178,7 @@ fn draw_lines(edit rng: Rng, now: Book) -> List<Text> {
 }
 
 test "whatever is typed, and whatever the names, the book reads back the same" {
-  var rng = random.new(each(0..150)), conversation = Session(Display {}, 1)
+  var rng = random.new(each(0..150)), conversation = session_after([])
   for _ in 0..17 {
     for line in draw_lines(edit rng, conversation.book()) {
       _ = conversation.respond(line)

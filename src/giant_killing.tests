@@ -1,9 +1,10 @@
 // Checks giant-killings as a reader could, from just what the session prints.
 import ./display { Display }
-import ./playground { Place, class_of }
+import ./helpers/conversations { session_after }
+import ./helpers/playground { Place, class_of }
 import ./reports { Goals, Report }
 import ./session { Session }
-import ./tracer { captions, trace_all }
+import ./helpers/tracer { captions, trace_all }
 
 // The three smallest are named in the first line, and are the only three who ever face six.
 fn expect_dotted_giant_killing(printed: [Text]) {
@@ -50,8 +51,7 @@ test "the dotted line is with the three smallest in each of the first 1,000 seas
 }
 
 test "when three children beat six in the only match, it's an upset" {
-  var conversation = Session(Display {}, 1)
-  _ = conversation.respond("Ada Ben Cy 3-0 Dev Eli Fay Gus Hal Ivo")
+  var conversation = session_after(["Ada Ben Cy 3-0 Dev Eli Fay Gus Hal Ivo"])
   expect conversation.respond("map") == [
     "       ╭┄┄┄┄┄┄┄┄┄┄┄┄┄┄┄┄┄┄┄┄┄┄┄ Somebody (?)",
     "       ┆ ╭───────────────────── Cy",
@@ -88,8 +88,7 @@ test "when three children beat six in the only match, it's an upset" {
 }
 
 test "in the only match, a draw from two short takes the friend, and a win from one short needn't" {
-  var conversation = Session(Display {}, 1)
-  _ = conversation.respond("Ada Ben Cy 1-1 Dev")
+  var conversation = session_after(["Ada Ben Cy 1-1 Dev"])
   expect conversation.respond("rankings") == [
     "   Line      P  W  D  L  Worth",
     "1  Somebody  1  0  1  0    2.0  ┄┄┄┄┄┄┄┄┄┄┄┄┄┄┄┄┄┄┄┄┄┄┄┄┄┄┄┄┄┄┄┄○",
@@ -124,8 +123,7 @@ test "the dotted line is with any side that wins or draws the only match from tw
     Report { home: full, home_goals: conceded, away_goals: conceded + lead, away: short }
   }
 
-  var conversation = Session(Display {}, 1)
-  _ = conversation.respond(report.summary())
+  var conversation = session_after([report.summary()])
   journeys = trace_all(conversation.respond("map"))
   expect journeys.filter(journey => journey.is_dotted).map(journey => journey.places) == [[place]]
   for journey in journeys {

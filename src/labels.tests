@@ -2,14 +2,8 @@
 import random
 import unicode
 import ./display { Display }
-import ./session { Session }
-import ./tracer { captions, trace_all }
-
-fn session_after(lines: [Text], columns: Int = 80) -> Session {
-  var conversation = Session(Display { columns }, 1)
-  for line in lines { _ = conversation.respond(line) }
-  conversation
-}
+import ./helpers/conversations { session_after }
+import ./helpers/tracer { captions, trace_all }
 
 test "Sam (B) isn't taken for the line whose badge is B" {
   var conversation = session_after(["Sam (B), Ada 1-0 Ben, Cy"])

@@ -1,4 +1,4 @@
-import ./playground { Place }
+import ./helpers/playground { Place }
 
 fn track_with(lanes: [Player?]) -> Grid {
   var track = Grid(lanes.size)

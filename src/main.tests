@@ -1,8 +1,7 @@
 // These tests run the real main on a simulated machine.
 import server/scenarios { HostProcess, becomes_true, run_command, start_command }
-import ./tracer { trace_all }
-
-fn with_tool(scene: fn()) { scenarios.run(main, autostart: false, scene) }
+import ./helpers/machine { with_tool }
+import ./helpers/tracer { trace_all }
 
 test "each line is answered as it arrives, until quit" with scenarios {
   with_tool(() => {

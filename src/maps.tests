@@ -1,9 +1,9 @@
 import random
 import ./display { Display }
-import ./playground { Lunchtime, Place, class_of, free_for_all, network_of, reports_of }
+import ./helpers/playground { Lunchtime, Place, class_of, free_for_all, network_of, reports_of }
 import ./reports { Report }
 import ./season
-import ./tracer { captions, trace_all }
+import ./helpers/tracer { captions, trace_all }
 
 // Each line has to lead from a name, through just that player's teams, to the same name. Each
 // interchange has to be captioned with its own match.

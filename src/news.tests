@@ -1,4 +1,4 @@
-import ./playground { network_of }
+import ./helpers/playground { network_of }
 
 test "an overtaking is announced once, and a newcomer overtakes nobody" {
   known = network_of(["Ada 1-0 Ben", "Ada 0-1 Ben", "Ada 0-1 Ben", "Ada 0-1 Ben", "Cy 3-0 Ada"])

@@ -2,7 +2,7 @@
 // read from the list that `matches` prints.
 import random { Rng }
 import unicode
-import ./display { Display }
+import ./helpers/conversations { session_after }
 import ./session { Session }
 
 // There are so few words that names often overlap, as Mary Jane and Jane Zoë do.
@@ -62,7 +62,7 @@ fn expect_true_reply(edit conversation: Session, typed: [Text]) {
 test "in any conversation, run-together names are refused and other new ones are announced" (
   seed: Int,
 ) {
-  var rng = random.new(seed), conversation = Session(Display {}, 1)
+  var rng = random.new(seed), conversation = session_after([])
   for _ in 0..60 {
     match rng.below(16) {
       0 => _ = conversation.respond("clear")
@@ -74,9 +74,7 @@ test "in any conversation, run-together names are refused and other new ones are
 }
 
 test "no result adds a child to a season without naming them, however it's punctuated" (seed: Int) {
-  var rng = random.new(seed), conversation = Session(Display {}, 1)
-  for result in ["Ada Mo 1-0 Ivo", "Ivo 2-2 Jane"] { _ = conversation.respond(result) }
-
+  var rng = random.new(seed), conversation = session_after(["Ada Mo 1-0 Ivo", "Ivo 2-2 Jane"])
   pool = words + ["Ada", "mo", "Ivo", "Ivo.", ",", "and"]
   for _ in 0..30 {
     sides = List.filled_by(2, _ => rng.sample(pool, rng.between(1, 3)).join(" "))
@@ -91,8 +89,7 @@ test "no result adds a child to a season without naming them, however it's punct
 }
 
 test "a made-up season announces nobody, and its children are known" {
-  var conversation = Session(Display {}, 1)
-  _ = conversation.respond("Zed 1-0 Yan")
+  var conversation = session_after(["Zed 1-0 Yan"])
   expect not conversation.respond("season 7").any(row => row.contains("New to the map"))
   for typed in [["Ada Mo", "Ivo", "Gus"], ["Ada", "mo", "Ivo"], ["Ada", "Zed Yan", "Yan"]] {
     expect_true_reply(edit conversation, typed.map(name => "{name}"))

@@ -1,4 +1,4 @@
-import ./playground { network_of }
+import ./helpers/playground { network_of }
 
 test "the friend is ranked with the children, and equals share a rank" {
   known = network_of(["Ada 0-1 Ben Cy", "Ada 3-0 Ben Cy", "Ada 1-2 Ben Cy"])

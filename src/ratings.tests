@@ -1,5 +1,5 @@
 import ./league { League }
-import ./playground { Lunchtime, league_of, reports_of }
+import ./helpers/playground { Lunchtime, league_of, reports_of }
 
 fn fit_all(played: League) -> List<Tenths> {
   fit(played.children.size, played.matches, played.matches.map(game => some(real_margin(game))))

@@ -1,4 +1,4 @@
-import ./playground { league_of }
+import ./helpers/playground { league_of }
 
 fn usual_in(lines: [Str]) -> List<Bool> {
   List.filled_by(lines.size, at => went_as_usual(league_of(lines), at))

@@ -1,6 +1,6 @@
 import random
-import ./playground { class_of, free_for_all, network_of }
-import ./tracer { trace_all }
+import ./helpers/playground { class_of, free_for_all, network_of }
+import ./helpers/tracer { trace_all }
 
 fn example() -> Network {
   network_of(["Ada 2-0 Ben", "Ada 1-0 Cy", "Ben 1-2 Ada", "Cy 0-1 Ada Ben", "Cy 0-0 Dev"])

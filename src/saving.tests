@@ -1,10 +1,10 @@
 // Runs the real main with a book, on a simulated machine.
 import server/scenarios {
-  HostProcess, becomes_true, check_all_or_nothing, check_concurrent, main_host, read_file,
-  run_command, start_command, write_file,
+  HostProcess, becomes_true, check_all_or_nothing, main_host, read_file, run_command, start_command,
+  write_file,
 }
 import sim
-import ./main
+import ./helpers/machine { run_with_book, with_tool }
 
 const not_written = "The book could not be written. Nothing has changed."
 const changed_elsewhere = "The book was changed elsewhere. Quit and open it again."
@@ -13,19 +13,9 @@ const no_season = "A made-up season would replace the book. To try one, start wi
 const all_closed = `All lines are closed. Type "undo" to reopen them.`
 const gone_for_good = "This clears the book too. Once you quit, its matches are gone for good."
 
-fn with_tool(scene: fn()) { scenarios.run(main.main, autostart: false, scene) }
-
-// Runs a whole session, and returns what it printed after the three lines of its greeting. Replies
-// end with a blank line.
-fn session_with(lines: [Str], path: Str = "term.txt") -> List<Text> {
-  run = run_command("--book {path} --seed 1", input: lines.join("\n"))
-  expect run.exit_code == 0 and run.stderr == ""
-  run.stdout.lines()[3..].join("\n").trim_end().split_text("\n\n").map(reply => "{reply}")
-}
-
 test "a season is kept from one lunchtime to the next" with scenarios {
   with_tool(() => {
-    _ = session_with([
+    _ = run_with_book([
       "Ada, Ben 0-6 Cy, Dev",
       "Ada Ben 0-5 Cy Dev",
       "Ada, Bne 4-1 Cy, Dev",
@@ -34,7 +24,7 @@ test "a season is kept from one lunchtime to the next" with scenarios {
       "name Mr Nobody",
     ])
 
-    picking = session_with(["undo", "season 7", "fixture", "draft", "Mr Nobody", "Dev", "Ben"])
+    picking = run_with_book(["undo", "season 7", "fixture", "draft", "Mr Nobody", "Dev", "Ben"])
     expect picking[..4]
       == ["Book: 3 matches on record.", "There is nothing to undo.", no_season, no_fixture]
     expect picking[picking.size - 1].lines()[2..] == [
@@ -44,7 +34,7 @@ test "a season is kept from one lunchtime to the next" with scenarios {
     ]
 
     scoring = "score 2-1|score 2-1|undo|fixture|clear|fixture|undo|remove 1|score 0:3 without ben"
-    expect session_with(scoring.split('|').list()) == [
+    expect run_with_book(scoring.split('|').list()) == [
       "Book: 3 matches on record.\nFixture: Dev, Ben vs Cy, Ada",
       "Match 4: Dev, Ben 2-1 Cy, Ada",
       no_fixture,
@@ -57,7 +47,7 @@ test "a season is kept from one lunchtime to the next" with scenarios {
       "Match 3: Dev 0-3 Cy, Ada",
     ]
 
-    expect session_with(["matches", "Ada, Mr Nobody 1-0 Cy"]) == [
+    expect run_with_book(["matches", "Ada, Mr Nobody 1-0 Cy"]) == [
       "Book: 3 matches on record.",
       "Match 1: Ada, Ben 0-5 Cy, Dev\nMatch 2: Ada, Ben 4-1 Cy, Dev\nMatch 3: Dev 0-3 Cy, Ada",
       "Mr Nobody is imaginary. List only the children you could see.",
@@ -71,7 +61,7 @@ const by_hand = "match Mary, Jane 2-2 Add\r\n\r\nfixture Mary Jane, Big Sam vs M
 test "a book that was written by hand opens, and its fixture can be scored" with scenarios {
   with_tool(() => {
     write_file("term.txt", by_hand)
-    expect session_with([
+    expect run_with_book([
       "matches",
       "score",
       "score 3-1 Jane",
@@ -98,14 +88,14 @@ test "a rename is saved, and so is taking one back" with scenarios {
       "friend Boo\nmatch Ada, ben 3-1 Cy, Sam\nmatch Ada 2-2 Ben, Cy\n"
         + "match sam, ben 0-1 Cy, Ada\nfixture Ada, Cy vs Sam, ben\n",
     )
-    expect session_with(["rename SAM, Big Sam", "rename BEN Ben", "rename Cy, Cyril", "undo"]) == [
+    expect run_with_book(["rename SAM, Big Sam", "rename BEN Ben", "rename Cy, Cyril", "undo"]) == [
       "Book: 3 matches on record.\nFixture: Ada, Cy vs Sam, ben",
       "SAM is now Big Sam, in 2 matches.\nFixture: Ada, Cy vs Big Sam, ben",
       "BEN is now Ben, in 3 matches.\nFixture: Ada, Cy vs Big Sam, Ben",
       "Cy is now Cyril, in 3 matches.\nFixture: Ada, Cyril vs Big Sam, Ben",
       "Undone. 3 matches on record.",
     ]
-    expect session_with(["matches", "rename Big Sam Samuel", "score 2-0"]) == [
+    expect run_with_book(["matches", "rename Big Sam Samuel", "score 2-0"]) == [
       "Book: 3 matches on record.\nFixture: Ada, Cy vs Big Sam, Ben",
       "Match 1: Ada, Ben 3-1 Cy, Big Sam\nMatch 2: Ada 2-2 Ben, Cy\n"
         + "Match 3: Big Sam, Ben 0-1 Cy, Ada",
@@ -118,34 +108,34 @@ test "a rename is saved, and so is taking one back" with scenarios {
 test "only a change writes the book" with scenarios {
   with_tool(() => {
     lines = "matches|map|fixture|help|season|undo|remove 9|nonsense|draft|Mary|cancel|draft|quit"
-    _ = session_with(lines.split('|').filter(line => line != "season"))
+    _ = run_with_book(lines.split('|').filter(line => line != "season"))
     expect read_file("term.txt") is none
     write_file("term.txt", by_hand)
-    _ = session_with(lines.split('|').list())
+    _ = run_with_book(lines.split('|').list())
     expect read_file("term.txt") == by_hand
-    expect session_with(["Jane"])[1].starts_with("No such service.")  // The draft is forgotten.
+    expect run_with_book(["Jane"])[1].starts_with("No such service.")  // The draft is forgotten.
   })
 }
 
 test "a change that alters nothing still makes the book" with scenarios {
   with_tool(() => {
-    expect session_with(["name Somebody"])[0] == "Book: 0 matches on record."
+    expect run_with_book(["name Somebody"])[0] == "Book: 0 matches on record."
     expect read_file("term.txt") == ""
   })
 }
 
 test "a made-up season is saved in a book that has been cleared" with scenarios {
   with_tool(() => {
-    _ = session_with(["Ada 1-0 Ben"])
-    expect session_with(["clear", "season 7"])[0] == "Book: 1 match on record."
-    expect session_with([]) == ["Book: 15 matches on record."]
+    _ = run_with_book(["Ada 1-0 Ben"])
+    expect run_with_book(["clear", "season 7"])[0] == "Book: 1 match on record."
+    expect run_with_book([]) == ["Book: 15 matches on record."]
   })
 }
 
 test "season doesn't advise clearing the book, and clear says what it costs" with scenarios {
   with_tool(() => {
     write_file("term.txt", "match Ada, Ben 3-1 Cy, Dev\nfixture Ada, Cy vs Ben, Dev\n")
-    expect session_with(["season", "clear", "undo", "remove 1", "clear"]) == [
+    expect run_with_book(["season", "clear", "undo", "remove 1", "clear"]) == [
       "Book: 1 match on record.\nFixture: Ada, Cy vs Ben, Dev",
       no_season,
       "{all_closed}\n{gone_for_good}",
@@ -170,7 +160,7 @@ test "a bad line stops the program before the welcome, and the book is untouched
 test "a match after a bare CR is on record, and outlasts a new name for the friend" with scenarios {
   with_tool(() => {
     write_file("term.txt", "friend Mr Nobody\rmatch Ada 1-0 Ben\r")
-    expect session_with(["name Boo"])[0] == "Book: 1 match on record."
+    expect run_with_book(["name Boo"])[0] == "Book: 1 match on record."
     expect read_file("term.txt") == "friend Boo\nmatch Ada 1-0 Ben\n"
   })
 }
@@ -181,7 +171,7 @@ test "a book with bare CRs among its line endings opens, and is saved with LF" w
       "term.txt",
       "friend Mr Nobody\rmatch Ada 1-0 Ben\r\nmatch Ada, Cy 2-2 Ben, Dev\rfixture Ada vs Cy\n\r",
     )
-    expect session_with(["matches", "name Boo"]) == [
+    expect run_with_book(["matches", "name Boo"]) == [
       "Book: 2 matches on record.\nFixture: Ada vs Cy",
       "Match 1: Ada 1-0 Ben\nMatch 2: Ada, Cy 2-2 Ben, Dev",
       "The dotted line is now the Boo line. Please do not sit on Boo.",
@@ -214,7 +204,7 @@ test "a book that can't be read isn't taken for an empty one" with scenarios {
 
 test "no folder is made for a book" with scenarios {
   with_tool(() => {
-    expect session_with(["Ada 1-0 Ben", "matches", "undo"], "nowhere/term.txt") == [
+    expect run_with_book(["Ada 1-0 Ben", "matches", "undo"], "nowhere/term.txt") == [
       "Book: 0 matches on record.",
       not_written,
       `No matches yet. Type "season", or a result: Ada, Ben 3-1 Cy, Dev`,
@@ -333,8 +323,8 @@ test "when two windows save at once, the book has just the results that were acc
     (first, second) = sim.pause_at_file_operation(
       operation,
       1s,
-      () => session_with(["Ada 7-0 Ben"])[1],
-      _ => session_with(["Ada 8-0 Ben"])[1],
+      () => run_with_book(["Ada 7-0 Ben"])[1],
+      _ => run_with_book(["Ada 8-0 Ben"])[1],
     )
 
     if operation == 40 { expect second is none }  // So no operation was left out.

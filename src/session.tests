@@ -1,38 +1,32 @@
-fn Session.say(edit self, line: Str) -> Text { @respond(line).join("\n") }
-
-fn session_after(lines: [Str]) -> Session {
-  var session = Session(Display {}, 1)
-  for line in lines { _ = session.say(line) }
-  session
-}
+import ./helpers/conversations { say, session_after, session_from_book }
 
 test "matches are recorded, removed and brought back" {
   var session = session_after(["Ada 1-0 Ben"])
   expect session.respond("match Ben Cy 2-2 Ada")
     == ["Match 2: Ben, Cy 2-2 Ada", `New to the map: "Cy". If that is a slip, type "undo".`]
-  expect session.say("remove 1") == "Struck out: Ada 1-0 Ben"
-  expect session.say("MATCHES") == "Match 1: Ben, Cy 2-2 Ada"
-  _ = session.say("clear")
-  expect session.say("matches").starts_with("No matches yet.")
-  expect session.say("undo") == "Undone. 1 match on record."
-  expect session.say("undo") == "Undone. 2 matches on record."
-  _ = session.say("undo")
-  expect session.say("matches") == "Match 1: Ada 1-0 Ben"
-  _ = session.say("undo")
-  expect session.say("undo") == "There is nothing to undo."
+  expect say(edit session, "remove 1") == "Struck out: Ada 1-0 Ben"
+  expect say(edit session, "MATCHES") == "Match 1: Ben, Cy 2-2 Ada"
+  _ = say(edit session, "clear")
+  expect say(edit session, "matches").starts_with("No matches yet.")
+  expect say(edit session, "undo") == "Undone. 1 match on record."
+  expect say(edit session, "undo") == "Undone. 2 matches on record."
+  _ = say(edit session, "undo")
+  expect say(edit session, "matches") == "Match 1: Ada 1-0 Ben"
+  _ = say(edit session, "undo")
+  expect say(edit session, "undo") == "There is nothing to undo."
 }
 
 test "a known name isn't split into two children for want of a comma" {
   var session = session_after(["Big Sam, Ada 1-0 Ben", "name Mr Nobody"])
-  expect session.say("Big Sam 2-0 Ada Ben") == "Match 2: Big Sam 2-0 Ada, Ben"
-  expect session.say("Ada Mr Nobody 1-0 Ben").starts_with("Mr Nobody is imaginary.")
+  expect say(edit session, "Big Sam 2-0 Ada Ben") == "Match 2: Big Sam 2-0 Ada, Ben"
+  expect say(edit session, "Ada Mr Nobody 1-0 Ben").starts_with("Mr Nobody is imaginary.")
 }
 
 test "a missed comma doesn't make a child who takes two others' matches" {
   var session = session_after(["Ada, Ben 3-1 Cy, Dev"])
-  expect session.say("Ada Ben 2-0 Cy, Dev")
+  expect say(edit session, "Ada Ben 2-0 Cy, Dev")
     == `"Ada Ben" sounds like more than one child. Put commas between them.`
-  expect session.say("Ada Ben 2-0 Cy Dev") == "Match 2: Ada, Ben 2-0 Cy, Dev"
+  expect say(edit session, "Ada Ben 2-0 Cy Dev") == "Match 2: Ada, Ben 2-0 Cy, Dev"
   expect session.respond("matches")
     == ["Match 1: Ada, Ben 3-1 Cy, Dev", "Match 2: Ada, Ben 2-0 Cy, Dev"]
 }
@@ -43,17 +37,17 @@ test "a misspelled name is pointed out, and is new again once it has been undone
     "Match 2: Ada, Bne 2-0 Cy, Dev.",
     `New to the map: "Bne", "Dev.". If that is a slip, type "undo".`,
   ]
-  expect session.say("undo") == "Undone. 1 match on record."
-  expect session.say("ada, BEN 2-0 Cy, Dev") == "Match 2: ada, BEN 2-0 Cy, Dev"
+  expect say(edit session, "undo") == "Undone. 1 match on record."
+  expect say(edit session, "ada, BEN 2-0 Cy, Dev") == "Match 2: ada, BEN 2-0 Cy, Dev"
   expect session.respond("Bne 1-1 Cy")
     == ["Match 3: Bne 1-1 Cy", `New to the map: "Bne". If that is a slip, type "undo".`]
 }
 
 test "the first name that is wholly known names in a row is quoted as it was typed" {
   var session = session_after(["Big Sam, Ada 1-0 Ben, Cy, Dev"])
-  expect session.say("Zed, ada big sam 1-0 Ben Cy Dev")
+  expect say(edit session, "Zed, ada big sam 1-0 Ben Cy Dev")
     == `"ada big sam" sounds like more than one child. Put commas between them.`
-  expect session.say("Ada, Big Sam 1-0 Ben Cy Dev")
+  expect say(edit session, "Ada, Big Sam 1-0 Ben Cy Dev")
     == `"Ben Cy Dev" sounds like more than one child. Put commas between them.`
   expect session.respond("Ada Zed, Ben 1-0 Sam") == [
     "Match 2: Ada Zed, Ben 1-0 Sam",
@@ -67,10 +61,10 @@ test "Mary Jane is one child for as long as she is in a match, and then needs a 
     "Match 2: Mary, Jane 2-2 Ben",
     `New to the map: "Mary", "Jane". If that is a slip, type "undo".`,
   ]
-  expect session.say("Mary Jane, Ada 0-1 Mary") == "Match 3: Mary Jane, Ada 0-1 Mary"
-  expect session.say("remove 3") == "Struck out: Mary Jane, Ada 0-1 Mary"
-  expect session.say("remove 1") == "Struck out: Mary Jane, Ada 1-0 Ben"
-  expect session.say("Mary Jane, Ada 0-1 Ben")
+  expect say(edit session, "Mary Jane, Ada 0-1 Mary") == "Match 3: Mary Jane, Ada 0-1 Mary"
+  expect say(edit session, "remove 3") == "Struck out: Mary Jane, Ada 0-1 Mary"
+  expect say(edit session, "remove 1") == "Struck out: Mary Jane, Ada 1-0 Ben"
+  expect say(edit session, "Mary Jane, Ada 0-1 Ben")
     == `"Mary Jane" sounds like more than one child. Put commas between them.`
   expect session.respond("Mary-Jane, Ada 0-1 Ben") == [
     "Match 2: Mary-Jane, Ada 0-1 Ben",
@@ -80,19 +74,19 @@ test "Mary Jane is one child for as long as she is in a match, and then needs a 
 
 test "other refusals come before the one for a missed comma, and a cleared map knows nobody" {
   var session = session_after(["Ada, Ben 3-1 Cy, Dev"])
-  expect session.say("Ada Ben, Cy 1-0 Cy") == "Cy is listed twice. One place each, please."
-  expect session.say("Ada Ben, Somebody 1-0 Cy")
+  expect say(edit session, "Ada Ben, Cy 1-0 Cy") == "Cy is listed twice. One place each, please."
+  expect say(edit session, "Ada Ben, Somebody 1-0 Cy")
     == "Somebody is imaginary. List only the children you could see."
-  _ = session.say("clear")
-  expect session.say("Ada Ben, Eli 1-0 Fay") == "Match 1: Ada Ben, Eli 1-0 Fay"
+  _ = say(edit session, "clear")
+  expect say(edit session, "Ada Ben, Eli 1-0 Fay") == "Match 1: Ada Ben, Eli 1-0 Fay"
 }
 
 test "a child with the initial V keeps it" {
   var session = session_after([])
-  expect session.say("Sam V, Ada 3-1 Ben, V") == "Match 1: Sam V, Ada 3-1 Ben, V"
+  expect say(edit session, "Sam V, Ada 3-1 Ben, V") == "Match 1: Sam V, Ada 3-1 Ben, V"
   expect session.respond("Sam, Ada 0-1 Sam V")
     == ["Match 2: Sam, Ada 0-1 Sam V", `New to the map: "Sam". If that is a slip, type "undo".`]
-  expect session.say("route Ada, Sam V").starts_with("The route of Ada and Sam V\n")
+  expect say(edit session, "route Ada, Sam V").starts_with("The route of Ada and Sam V\n")
 }
 
 test "the friend is never given a name that a result would read as two children" {
@@ -111,9 +105,9 @@ test "a child's name with any initial is recorded whole, wherever it's listed, a
     "Sam 1-0 Ada, {name}",
   ] {
     var session = session_after([])
-    expect session.say(result) == "Match 1: {result}"
-    expect session.say("route Ada, {name}").starts_with("The route of Ada and {name}\n")
-    expect session.say("route {name}, Sam").starts_with("The route of {name} and Sam\n")
+    expect say(edit session, result) == "Match 1: {result}"
+    expect say(edit session, "route Ada, {name}").starts_with("The route of Ada and {name}\n")
+    expect say(edit session, "route {name}, Sam").starts_with("The route of {name} and Sam\n")
   }
 }
 
@@ -127,8 +121,8 @@ test "whatever name the friend is allowed means the friend in a route, and is ne
     return
   }
 
-  expect session.say("route Ada, {name}").starts_with("The route of Ada and {name}\n")
-  for result in ["{name}, Ada 1-0 Ben", "Ben 1-0 Ada, {name}"] { _ = session.say(result) }
+  expect say(edit session, "route Ada, {name}").starts_with("The route of Ada and {name}\n")
+  for result in ["{name}, Ada 1-0 Ben", "Ben 1-0 Ada, {name}"] { _ = say(edit session, result) }
   expect session.reports.size == 1
 }
 
@@ -160,67 +154,67 @@ test "a mistyped line gets one line in reply, and changes nothing" {
 test "a made-up season doesn't lose the typed matches" {
   var session = session_after(["Ada 1-0 Ben", "season 7"])
   expect session.respond("matches").size == 15
-  _ = session.say("undo")
-  expect session.say("matches") == "Match 1: Ada 1-0 Ben"
+  _ = say(edit session, "undo")
+  expect say(edit session, "matches") == "Match 1: Ada 1-0 Ben"
 }
 
 test "a season's number repeats it, even after the friend is named" {
   var session = session_after(["season 7", "name Ben"])
-  before = session.say("matches")
-  _ = session.say("season 7")
-  expect session.say("matches") == before
+  before = say(edit session, "matches")
+  _ = say(edit session, "season 7")
+  expect say(edit session, "matches") == before
 }
 
 test "the friend and a child never share a name" {
   var session = session_after(["Ada 5-0 Ben Cy Dev", "name Mr  Nobody"])
-  expect session.say("rankings").contains("1  Mr Nobody")
-  expect session.say("name ADA") == "ADA is a real child. Choose another name."
-  expect session.say("Ada, mr nobody 1-0 Ben").starts_with("Mr Nobody is imaginary.")
-  expect session.say("undo") == "Undone. The friend is Somebody again."
+  expect say(edit session, "rankings").contains("1  Mr Nobody")
+  expect say(edit session, "name ADA") == "ADA is a real child. Choose another name."
+  expect say(edit session, "Ada, mr nobody 1-0 Ben").starts_with("Mr Nobody is imaginary.")
+  expect say(edit session, "undo") == "Undone. The friend is Somebody again."
 }
 
 test "a route's two names can be separated in several ways" {
   var session = session_after(["Big Sam 5-0 Ben, Cy, Dev", "name Mr Nobody"])
-  expect session.say("route big sam{each(" ", ", ", " v ", " and ")}Mr Nobody")
+  expect say(edit session, "route big sam{each(" ", ", ", " v ", " and ")}Mr Nobody")
     .starts_with("The route of Big Sam and Mr Nobody")
-  expect session.say("route Ben{each(" ", " v ")}Zed") == "There is no Zed line."
+  expect say(edit session, "route Ben{each(" ", " v ")}Zed") == "There is no Zed line."
 }
 
 test "the news covers the latest matches, one match or all of them" {
   var session = session_after(["season 7"])
   (command, matches, first) = each(("news", 5, 11), ("news 3", 1, 3), ("news all", 15, 1))
-  reply = session.say(command)
+  reply = say(edit session, command)
   expect reply.count("Match ") == matches and reply.starts_with("Match {first},")
 }
 
 test "while sides are being picked, a bad pick or a change of matches is refused" {
   before = session_after(["Ada Ben 1-0 Cy Dev", "draft", "ada"])
   var session = copy before
-  expect session.say("pick Ada") == "Ada is taken. Pick someone else."
-  expect session.say("Ben") == "Ben is taken. Pick someone else."
-  expect session.say("Zed") == "There is no Zed line."
-  expect session.say("Somebody") == "Somebody has never played. Pick someone else."
-  expect session.say(each("season", "Ada 1-0 Zed", "remove 1", "clear", "undo"))
+  expect say(edit session, "pick Ada") == "Ada is taken. Pick someone else."
+  expect say(edit session, "Ben") == "Ben is taken. Pick someone else."
+  expect say(edit session, "Zed") == "There is no Zed line."
+  expect say(edit session, "Somebody") == "Somebody has never played. Pick someone else."
+  expect say(edit session, each("season", "Ada 1-0 Zed", "remove 1", "clear", "undo"))
     .starts_with("Finish picking sides first")
-  expect session.say("draft").contains("Waiting:  Cy (0.8)  Dev (0.8)")
-  expect session.say("map").contains("Captain: Ben")
+  expect say(edit session, "draft").contains("Waiting:  Cy (0.8)  Dev (0.8)")
+  expect say(edit session, "map").contains("Captain: Ben")
   expect session == before
 }
 
 test "a friend with a number in the name can be picked" {
   var session = session_after(["Ada 5-0 Ben Cy Dev", "name Agent 47", "draft"])
-  expect session.say("agent 47").starts_with("You pick Agent 47.")
+  expect say(edit session, "agent 47").starts_with("You pick Agent 47.")
 }
 
 test "answering the prompt with a friend called Exit doesn't throw the season away" {
   var session = session_after(["Ada 5-0 Ben Cy Dev", "name Exit", "draft"])
-  expect session.say("Exit").starts_with("You pick Exit.") and not session.is_over
+  expect say(edit session, "Exit").starts_with("You pick Exit.") and not session.is_over
 }
 
 test "picking ends with a match or a cancellation, and neither is recorded" {
   var session = session_after(["Ada 1-0 Ben", "draft", each("pick Ben", "cancel")])
-  expect session.say("pick Ada") == "Type \"draft\" to start picking sides."
-  expect session.say("matches") == "Match 1: Ada 1-0 Ben"
+  expect say(edit session, "pick Ada") == "Type \"draft\" to start picking sides."
+  expect say(edit session, "matches") == "Match 1: Ada 1-0 Ben"
 }
 
 const phrases = "Ada 9-0 Ben Cy|Ben, Zed 0-4294967295 Cy|Ada 0-0 Ben|name Zed|name Ada|season|map|"
@@ -254,12 +248,12 @@ fn advice_in(reply: Str) -> List<Text> {
 test "no advice but undo costs a book a match, and the warning comes just when they all go" {
   var rng = random.new(each(0..40))
   has_book = each(true, false)
-  var session = if has_book { Session.from_book(Display {}, 1, Book {}) } else { session_after([]) }
+  var session = if has_book { session_from_book("") } else { session_after([]) }
   lines = phrases.split('|').list()
   for _ in 0..40 {
     line = lines[rng.below(lines.size)]
     before = copy session.reports
-    reply = session.say(line)
+    reply = say(edit session, line)
     is_lost = session.reports.first_items(before.size) != before
       and line.cut(' ').0 is not ("remove" | "rename" | "undo")
     expect reply.contains("gone for good") == (has_book and is_lost)
@@ -267,7 +261,7 @@ test "no advice but undo costs a book a match, and the warning comes just when t
     if not has_book { continue }
     for advice in advice_in(reply).filter(advice => advice != "undo") {
       var obedient = copy session
-      _ = obedient.say(advice)
+      _ = say(edit obedient, advice)
       expect obedient.reports.first_items(session.reports.size) == session.reports
     }
   }
@@ -280,8 +274,8 @@ test "any name that is offered in a draft picks that player, even if it starts w
   name = each("{commands} help quit exit match add rank tomorrow".words().list()) + each("", " Boy")
   setup = each(["match {name}, Ada 1-0 Ben, Cy", "map"], ["Ada 5-0 Ben Cy Dev", "name {name}"])
   var session = session_after(setup)
-  expect session.say("draft").contains("  {name} (")
-  expect session.say(name).starts_with("You pick {name}.")
+  expect say(edit session, "draft").contains("  {name} (")
+  expect say(edit session, name).starts_with("You pick {name}.")
 }
 
 test "a command with a letter missing or doubled gets one line, and changes nothing" {
@@ -325,9 +319,9 @@ test "the captain's opinion of the friend changes from one draft to the next" {
   var session = session_after(["Ada 0-1 Ben Cy", "Ada 3-0 Ben Cy", "Ada 1-2 Ben Cy"])
   var taken = 0
   for _ in 0..20 {
-    _ = session.say("draft")
-    if session.say("Ada").contains("The captain picks Somebody.") { taken += 1 }
-    _ = session.say("cancel")
+    _ = say(edit session, "draft")
+    if say(edit session, "Ada").contains("The captain picks Somebody.") { taken += 1 }
+    _ = say(edit session, "cancel")
   }
 
   expect 0 < taken < 20

@@ -1,5 +1,5 @@
-import ./playground { Place, class_of, free_for_all, network_of }
-import ./tracer { trace_all }
+import ./helpers/playground { Place, class_of, free_for_all, network_of }
+import ./helpers/tracer { trace_all }
 
 // Picks the best player left each time, starting with the friend, and returns the last reply.
 fn play_out(known: Network, seed: Int) -> Text {

@@ -1,19 +1,12 @@
 // Checks that an ordinary class's maps fit an ordinary window, from just what a session prints.
 import random
 import unicode
-import ./display { Display }
-import ./playground { class_of, free_for_all }
+import ./helpers/conversations { session_after_results }
+import ./helpers/playground { class_of, free_for_all }
 import ./reports { Report }
-import ./session { Session }
-import ./tracer { trace_all }
+import ./helpers/tracer { trace_all }
 
 type ClassSize = Int where 2 <= it <= 30
-
-fn session_with(reported: [Report], columns: Int = 80) -> Session {
-  var conversation = Session(Display { columns }, 1)
-  for report in reported { _ = conversation.respond(report.summary()) }
-  conversation
-}
 
 // The first `home` children thrash all the others. If they're outnumbered, that takes the friend.
 fn thrashing(size: Size, home: Size) -> Report {
@@ -29,7 +22,7 @@ fn expect_fit(printed: [Text]) {
 
 // Asks for each kind of map, and goes on with the draft for this many picks.
 fn expect_every_map_to_fit(reported: [Report], picks: Int) {
-  var conversation = session_with(reported)
+  var conversation = session_after_results(reported)
   route = "route {reported[0].home[0]}, {reported[0].away[0]}"
   for line in ["map", route, "draft", "map"] { expect_fit(conversation.respond(line)) }
 
@@ -48,7 +41,7 @@ test "a class of 30 fits in 80 columns, wherever it's split and whichever side i
   swapped = Report { home: report.away, home_goals: 0, away_goals: 9, away: report.home }
   for reported in [[report, report], [report, swapped], [swapped, swapped]] {
     expect_every_map_to_fit(reported, picks: 1)
-    expect trace_all(session_with(reported).respond("map")).size >= 30
+    expect trace_all(session_after_results(reported).respond("map")).size >= 30
   }
 }
 
@@ -66,7 +59,9 @@ test "a class of 30 and the friend fit in 80 columns after 200 matches of any sh
   set_time_limit(120s)
   var rng = random.new(200)
   reported = [thrashing(30, 1)] + List.filled_by(199, _ => free_for_all(edit rng, class_of(30), 12))
-  expect session_with(reported).respond("rankings").any(row => row.contains("Somebody played"))
+  expect session_after_results(reported)
+    .respond("rankings")
+    .any(row => row.contains("Somebody played"))
   expect_every_map_to_fit(reported, picks: 1)
 }
 
@@ -74,7 +69,7 @@ test "a class of 30 and the friend fit in 80 columns after 200 matches of any sh
 test "names stay beside the track in a window of 28 columns and two more for each line" {
   size = each(2..=30)
   reported = [thrashing(size, each(1, size / 2, size - 1))]
-  lines = trace_all(session_with(reported).respond("map")).size
-  printed = session_with(reported, columns: 28 + 2 * lines).respond("map")
+  lines = trace_all(session_after_results(reported).respond("map")).size
+  printed = session_after_results(reported, columns: 28 + 2 * lines).respond("map")
   expect not printed.any(row => row.starts_with("["))
 }

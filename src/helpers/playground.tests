@@ -1,8 +1,8 @@
 // Generated playgrounds, which the other tests share.
 import random { Rng }
-import ./league { League }
-import ./network { Network }
-import ./reports { Goals, Report }
+import ../league { League }
+import ../network { Network }
+import ../reports { Goals, Report }
 
 pub type Place = home | away | resting
 pub type FewGoals = u32 where it <= 12
