@@ -24,11 +24,6 @@ fn expect_dotted_giant_killing(printed: [Text]) {
   expect journeys.size == 10
 }
 
-test "the dotted line doesn't pass by when season 34's three smallest beat everyone" {
-  var conversation = Session(Display {}, 1)
-  expect_dotted_giant_killing(conversation.respond("season {each(7, 34, 36, 63, 71)}"))
-}
-
 test "in any season, the dotted line is with the three smallest, as it is if the results are typed" (
   number: Int,
 ) {
@@ -43,7 +38,8 @@ test "in any season, the dotted line is with the three smallest, as it is if the
   expect by_hand.respond("map") == printed[1..]
 }
 
-// A drawn number seldom fails, so this tries enough of them in a row.
+// A random number seldom fails, so this tries enough of them in a row. They include 34, 36, 63 and
+// 71, which once did.
 test "the dotted line is with the three smallest in each of the first 1,000 seasons" {
   set_time_limit(120s)
   var conversation = Session(Display {}, 1)

@@ -1,9 +1,68 @@
-// Compares what a session says about new names with a plain reading of the rules. Who is known is
-// read from the list that `matches` prints.
 import random { Rng }
-import unicode
-import ./helpers/conversations { session_after }
+import ./helpers/conversations { say, session_after }
 import ./session { Session }
+
+test "a missed comma doesn't make a child who takes two others' matches" {
+  var session = session_after(["Ada, Ben 3-1 Cy, Dev"])
+  expect say(edit session, "Ada Ben 2-0 Cy, Dev")
+    == `"Ada Ben" sounds like more than one child. Put commas between them.`
+  expect say(edit session, "Ada Ben 2-0 Cy Dev") == "Match 2: Ada, Ben 2-0 Cy, Dev"
+  expect session.respond("matches")
+    == ["Match 1: Ada, Ben 3-1 Cy, Dev", "Match 2: Ada, Ben 2-0 Cy, Dev"]
+}
+
+test "a misspelled name is pointed out, and is new again once it has been undone" {
+  var session = session_after(["Ada, Ben 3-1 Cy, Dev"])
+  expect session.respond("Ada, Bne 2-0 Cy, Dev.") == [
+    "Match 2: Ada, Bne 2-0 Cy, Dev.",
+    `New to the map: "Bne", "Dev.". If that is a slip, type "undo".`,
+  ]
+  expect say(edit session, "undo") == "Undone. 1 match on record."
+  expect say(edit session, "ada, BEN 2-0 Cy, Dev") == "Match 2: ada, BEN 2-0 Cy, Dev"
+  expect session.respond("Bne 1-1 Cy")
+    == ["Match 3: Bne 1-1 Cy", `New to the map: "Bne". If that is a slip, type "undo".`]
+}
+
+test "the first name that is wholly known names in a row is quoted as it was typed" {
+  var session = session_after(["Big Sam, Ada 1-0 Ben, Cy, Dev"])
+  expect say(edit session, "Zed, ada big sam 1-0 Ben Cy Dev")
+    == `"ada big sam" sounds like more than one child. Put commas between them.`
+  expect say(edit session, "Ada, Big Sam 1-0 Ben Cy Dev")
+    == `"Ben Cy Dev" sounds like more than one child. Put commas between them.`
+  expect session.respond("Ada Zed, Ben 1-0 Sam") == [
+    "Match 2: Ada Zed, Ben 1-0 Sam",
+    `New to the map: "Ada Zed", "Sam". If that is a slip, type "undo".`,
+  ]
+}
+
+test "Mary Jane is one child for as long as she is in a match, and then needs a hyphen" {
+  var session = session_after(["Mary Jane, Ada 1-0 Ben"])
+  expect session.respond("Mary, Jane 2-2 Ben") == [
+    "Match 2: Mary, Jane 2-2 Ben",
+    `New to the map: "Mary", "Jane". If that is a slip, type "undo".`,
+  ]
+  expect say(edit session, "Mary Jane, Ada 0-1 Mary") == "Match 3: Mary Jane, Ada 0-1 Mary"
+  expect say(edit session, "remove 3") == "Struck out: Mary Jane, Ada 0-1 Mary"
+  expect say(edit session, "remove 1") == "Struck out: Mary Jane, Ada 1-0 Ben"
+  expect say(edit session, "Mary Jane, Ada 0-1 Ben")
+    == `"Mary Jane" sounds like more than one child. Put commas between them.`
+  expect session.respond("Mary-Jane, Ada 0-1 Ben") == [
+    "Match 2: Mary-Jane, Ada 0-1 Ben",
+    `New to the map: "Mary-Jane", "Ada". If that is a slip, type "undo".`,
+  ]
+}
+
+test "other refusals come before the one for a missed comma, and a cleared map knows nobody" {
+  var session = session_after(["Ada, Ben 3-1 Cy, Dev"])
+  expect say(edit session, "Ada Ben, Cy 1-0 Cy") == "Cy is listed twice. One place each, please."
+  expect say(edit session, "Ada Ben, Somebody 1-0 Cy")
+    == "Somebody is imaginary. List only the children you could see."
+  _ = say(edit session, "clear")
+  expect say(edit session, "Ada Ben, Eli 1-0 Fay") == "Match 1: Ada Ben, Eli 1-0 Fay"
+}
+
+// The rest compare what a session says about new names with a plain reading of the rules. Who is
+// known is read from the list that `matches` prints.
 
 // There are so few words that names often overlap, as Mary Jane and Jane Zoë do.
 const words: List<Text> = ["Mary", "MARY", "Jane", "Zoë", "zoe\u{308}", "Mar", "Mary-Jane"]
