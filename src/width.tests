@@ -1,10 +1,14 @@
-// Checks that an ordinary class's maps fit an ordinary window, from just what a session prints.
+// Checks that an ordinary class's maps fit 80 columns, and what happens to a map that doesn't fit.
 import random
 import unicode
+import ./diagram
+import ./display { Display }
 import ./helpers/conversations { session_after_results }
-import ./helpers/playground { class_of, free_for_all }
-import ./reports { Report }
+import ./helpers/playground { class_of, free_for_all, network_of }
 import ./helpers/tracer { trace_all }
+import ./helpers/true_maps { expect_true_map }
+import ./maps
+import ./reports { Report }
 
 type ClassSize = Int where 2 <= it <= 30
 
@@ -72,4 +76,45 @@ test "names stay beside the track in a window of 28 columns and two more for eac
   lines = trace_all(session_after_results(reported).respond("map")).size
   printed = session_after_results(reported, columns: 28 + 2 * lines).respond("map")
   expect not printed.any(row => row.starts_with("["))
+}
+
+test "when the three smallest beat everyone, the map fits in 80 columns" {
+  class = class_of(3 + each(21, 18, 27))
+  upset = Report { home: class[..3], home_goals: 4, away_goals: 3, away: class[3..] }
+  expect not expect_true_map([upset]).any(line => line.contains("needs a window"))
+}
+
+test "an evenly split class of 30 still fits in 80 columns after its 38th match" {
+  var rng = random.new(38)
+  printed = expect_true_map(List.filled_by(38, _ => {
+    class = rng.sample(class_of(30), 30)
+    reports.parse("{class[..15].join(" ")} {rng.below(9)}-{rng.below(9)} {class[15..].join(" ")}")
+  }))
+
+  expect not printed.any(line => line.contains("needs a window"))
+}
+
+test "long captions and narrow windows never push a row of track over the edge" {
+  known = network_of([
+    "Wolfeschlegelsteinhausenbergerdorff, 小明 5-0 Big Sam, Little Sam, Zoë, The Other Sam",
+    "Zoë, Big Sam 1-1 小明, Little Sam",
+  ])
+  columns = each(32, 45, 60, 80)
+  printed = diagram.draw(maps.whole_season(known), Display { columns })
+  expect trace_all(printed).size == 7
+  expect printed.all(line => line.starts_with("[") or unicode.display_width(line) <= columns)
+  expect printed.any(line => line.contains("Wolfeschlegelsteinhausenbergerdorff"))
+}
+
+test "a map that can't fit says so" {
+  printed = diagram.draw(maps.whole_season(network_of(["Ada 1-0 Ben"])), Display { columns: 10 })
+  expect printed.last() == "This map needs a window 19 columns wide."
+}
+
+test "a crowd that can't fit in 80 columns gets the window that it asks for" {
+  class = class_of(40)
+  reported = [Report { home: class[..3], home_goals: 4, away_goals: 3, away: class[3..] }]
+  expect expect_true_map(reported).last() == "This map needs a window 98 columns wide."
+  expect expect_true_map(reported, Display { columns: 98 }).last() is some(last)
+    and last.starts_with("[")
 }
