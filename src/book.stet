@@ -27,6 +27,23 @@ pub fn Book.text(self) -> Text {
   text
 }
 
+// These stay whole in a list of names that has no commas.
+pub fn Book.names_with_spaces(self) -> List<Text> {
+  var found = Set<Text>()
+  if @friend_name.has(' ') { found.add(@friend_name) }
+  for report in @reports {
+    for name in report.home {
+      if name.has(' ') { found.add(name) }
+    }
+
+    for name in report.away {
+      if name.has(' ') { found.add(name) }
+    }
+  }
+
+  found.keys()
+}
+
 pub fn parse(contents: [u8]) -> Book fails BadLine {
   var book = Book {}, friend_line: Int? = none, match_lines = List<Int>()
   unmarked = contents.strip_prefix(byte_order_mark) else contents

@@ -5,6 +5,7 @@ import ./book { Book }
 import ./diagram
 import ./display { Display }
 import ./fixtures { Fixture }
+import ./history { History }
 import ./league { League, Player }
 import ./maps
 import ./names { unnamed }
@@ -24,25 +25,12 @@ pub type Session {
   screen: Display,
   seed: Int,
   has_book: Bool = false,
-  reports: List<Report> = [],
-  friend_name: Text = unnamed,
-  fixture: Fixture? = none,
+  history: History = History(Book {}),
   picking: Tomorrow? = none,
-  undo_steps: List<UndoStep> = [],
   pub readonly is_over: Bool = false,
 }
   // The captain answers each pick at once, so the session never waits on the captain's turn.
   claim if @picking is some(game) { game.draft.turn() != :away }
-
-// How to take back one command: do the action, and put back the fixture that there was before it.
-type UndoStep { action: Undo, fixture: Fixture? }
-
-// Earlier reports are shared, since a session with a book is copied for each line.
-type Undo =
-  | keep_reports
-  | drop_last_report
-  | restore_reports(Frozen<List<Report>>)
-  | restore_name(Text)
 
 // A line that can't be obeyed. A command refuses before it changes anything.
 type Refusal { message: Text }
@@ -80,31 +68,21 @@ const help: List<Text> = [
 pub fn Session.new(screen: Display, seed: Int) -> Session { Session { screen, seed } }
 
 pub fn Session.from_book(screen: Display, seed: Int, take opened: Book) -> Session {
-  Session {
-    screen,
-    seed,
-    has_book: true,
-    reports: opened.reports,
-    friend_name: opened.friend_name,
-    fixture: opened.fixture,
-  }
+  Session { screen, seed, has_book: true, history: History(opened) }
 }
 
-pub fn Session.book(self) -> Book {
-  Book { reports: @reports, friend_name: @friend_name, fixture: @fixture }
-}
+pub fn Session.book(self) -> read Book { @history.book }
 
-// The number of changes that stand. Each change adds one, and `undo` takes one away.
-pub fn Session.change_count(self) -> Int { @undo_steps.size }
+pub fn Session.change_count(self) -> Int { @history.change_count() }
 
 pub fn Session.welcome(self) -> List<Text> {
   var reply = greeting
   if @has_book { reply.push("Book: {@match_count()} on record.") }
-  if @fixture is some(fixture) { reply.push(fixture.headline()) }
+  if @book().fixture is some(fixture) { reply.push(fixture.headline()) }
   reply
 }
 
-fn Session.match_count(self) -> Text { @reports.size.with_noun("match", "matches") }
+fn Session.match_count(self) -> Text { @book().reports.size.with_noun("match", "matches") }
 
 pub fn Session.show_on(edit self, screen: Display) { @screen = screen }
 
@@ -131,7 +109,7 @@ fn Session.obey(edit self, typed: [u8]) -> List<Text> {
   claim if @is_over != old @is_over { says_goodbye(typed) }
 
   // The matches decide who can be picked, so they don't change under a draft.
-  claim if old @picking is not none { @reports == old @reports }
+  claim if old @picking is not none { @book().reports == (old self).book().reports }
 
   text = typed.utf8() else fail Refusal { message: "That line is not UTF-8 text." }
   line = unicode.words(text).join(" ")
@@ -163,7 +141,7 @@ fn Session.obey(edit self, typed: [u8]) -> List<Text> {
     ("clear", none) => @clear()
     ("undo", none) => @undo()
     ("quit" | "exit", none) => @quit()
-    _ if names.are_same(line, @friend_name) => @pick(line)
+    _ if names.are_same(line, @book().friend_name) => @pick(line)
     _ if reports.has_score(line) => @record(line)
     _ if @picking is not none => @pick(line)
     else => fail Refusal { message: "No such service. Type \"help\" for the commands." }
@@ -182,7 +160,7 @@ fn Session.quit(edit self) -> List<Text> {
 }
 
 fn Session.need_matches(self) {
-  if @reports.is_empty() {
+  if @book().reports.is_empty() {
     fail Refusal { message: "No matches yet. Type \"season\", or a result: Ada, Ben 3-1 Cy, Dev" }
   }
 }
@@ -195,12 +173,7 @@ fn Session.need_no_picking(self) {
 }
 
 fn Session.need_fixture(self) -> Fixture {
-  @fixture else fail Refusal { message: "No fixture. Type \"draft\" to pick sides." }
-}
-
-// Every change calls this once, before it touches the fixture.
-fn Session.note_change(edit self, take action: Undo) {
-  @undo_steps.push(UndoStep { action, fixture: @fixture })
+  @book().fixture else fail Refusal { message: "No fixture. Type \"draft\" to pick sides." }
 }
 
 fn Session.next_seed(edit self) -> Int {
@@ -211,12 +184,12 @@ fn Session.next_seed(edit self) -> Int {
 
 fn Session.network(self) -> Network {
   @need_matches()
-  Network(@reports, @friend_name)
+  Network(@book().reports, @book().friend_name)
 }
 
 fn Session.make_up_season(edit self, typed: Str?) -> List<Text> {
   @need_no_picking()
-  if @has_book and not @reports.is_empty() {
+  if @has_book and not @book().reports.is_empty() {
     fail Refusal {
       message: "A made-up season would replace the book. To try one, start without --book.",
     }
@@ -228,11 +201,11 @@ fn Session.make_up_season(edit self, typed: Str?) -> List<Text> {
     none => 1 + @next_seed() % 9999
   }
 
-  made_up = season.make_up(number, @friend_name)
-  had_matches = not @reports.is_empty()
-  @replace_matches(made_up.reports)
+  made_up = season.make_up(number, @book().friend_name)
+  had_matches = not @book().reports.is_empty()
+  @history.start_over(made_up.reports)
   var reply: List<Text> = [
-    "Season {number}: {@reports.size} lunchtimes. "
+    "Season {number}: {@book().reports.size} lunchtimes. "
       + "The three smallest are {names.listed(made_up.smallest)}.",
   ]
   reply.append(@draw_map())
@@ -243,19 +216,12 @@ fn Session.make_up_season(edit self, typed: Str?) -> List<Text> {
   reply
 }
 
-// The fixture goes too, since its sides were picked for the old matches.
-fn Session.replace_matches(edit self, take reported: List<Report>) {
-  earlier = replace(edit @reports, reported)
-  @note_change(:restore_reports(Frozen.of(earlier)))
-  @fixture = none
-}
-
 fn Session.draw_map(self) -> List<Text> {
   known = @network()
   plan = if @picking is some(game) { game.plan(known, 0) } else { maps.whole_season(known) }
   var reply = diagram.draw(plan, @screen)
   reply.extend(["", maps.key, rankings.verdict(known)])
-  if known.has_friend() and @friend_name == unnamed {
+  if known.has_friend() and @book().friend_name == unnamed {
     reply.push("Who is it? Name them, like this: name Mr Nobody")
   }
 
@@ -305,7 +271,7 @@ fn Session.draw_route(self, typed: Str) -> List<Text> {
 }
 
 fn Session.announce(self, typed: Str?) -> List<Text> {
-  count = @reports.size
+  count = @book().reports.size
   (first, end) = match typed {
     none => (max(count - recent_matches, 0), count)
     some(word) if word.equals_no_case_ascii("all") => (0, count)
@@ -328,8 +294,8 @@ fn Session.start_picking(edit self) -> List<Text> {
 // Whether sides are being picked, and this is the name of someone who can still be taken.
 fn Session.is_waiting(self, name: Str) -> Bool {
   game = @picking else return false
-  if names.are_same(name, @friend_name) { return game.draft.waiting.has(:friend) }
-  League(@reports).find(name) is some(child) and game.draft.waiting.has(:child(child))
+  if names.are_same(name, @book().friend_name) { return game.draft.waiting.has(:friend) }
+  League(@book().reports).find(name) is some(child) and game.draft.waiting.has(:child(child))
 }
 
 fn Session.pick(edit self, name: Str) -> List<Text> {
@@ -347,17 +313,15 @@ fn Session.pick(edit self, name: Str) -> List<Text> {
   picked = game.fixture(known)
   @picking = none
   fixture = picked else return reply
-  @note_change(:keep_reports)
-  @fixture = fixture
+  @history.set_fixture(fixture)
   reply + [fixture.headline(), "Type the real score when you have it, yours first: score 3-1"]
 }
 
 fn Session.cancel(edit self) -> List<Text> {
   if @picking is not none {
     @picking = none
-  } else if @fixture is not none {
-    @note_change(:keep_reports)
-    @fixture = none
+  } else if @book().fixture is not none {
+    @history.set_fixture(none)
   } else {
     fail Refusal { message: "There is nothing to cancel." }
   }
@@ -372,29 +336,12 @@ fn Session.name_friend(edit self, typed: Str?) -> List<Text> {
     fail Refusal { message: "That sounds like a list. Give one name, like this: name Mr Nobody" }
   }
 
-  if League(@reports).find(name) is not none {
+  if League(@book().reports).find(name) is not none {
     fail Refusal { message: "{name} is a real child. Choose another name." }
   }
 
-  @note_change(:restore_name(@friend_name))
-  @friend_name = name
+  @history.name_friend(name)
   ["The dotted line is now the {name} line. Please do not sit on {name}."]
-}
-
-fn Session.names_with_spaces(self) -> List<Text> {
-  var found = Set<Text>()
-  if @friend_name.has(' ') { found.add(@friend_name) }
-  for report in @reports {
-    for name in report.home {
-      if name.has(' ') { found.add(name) }
-    }
-
-    for name in report.away {
-      if name.has(' ') { found.add(name) }
-    }
-  }
-
-  found.keys()
 }
 
 // After the first match, the reply has a second line just when the result adds a child.
@@ -406,74 +353,95 @@ spec fn tells_of_newcomers(reply: [Text], before: [Report], after: [Report]) -> 
 }
 
 fn Session.record(edit self, line: Str) -> List<Text> {
-  claim if succeeds { tells_of_newcomers(result, old @reports, @reports) }
-
-  @need_no_picking()
-  @add_report(reports.parse(line, @names_with_spaces()))
-}
-
-fn Session.score(edit self, typed: Str) -> List<Text> {
-  claim if succeeds { tells_of_newcomers(result, old @reports, @reports) }
-
-  // The fixture becomes the next match, and the friend is never in it.
   claim if succeeds {
-    old @fixture is some(fixture)
-      and @fixture is none
-      and @reports.last() is some(added)
-      and @reports == old @reports + [added]
-      and added.home.all(name => fixture.home.has(name))
-      and added.away.all(name => fixture.away.has(name))
-      and every name in added.home + added.away { names.key(name) != names.key(@friend_name) }
+    tells_of_newcomers(result, (old self).book().reports, @book().reports)
+  }
+
+  // The result as it was read becomes the next match, and the friend is never in it.
+  claim if succeeds {
+    any reports.parse(_, _) returned added {
+      @book().reports == (old self).book().reports + [added]
+        and every name in added.home + added.away {
+          names.key(name) != names.key(@book().friend_name)
+        }
+    }
   }
 
   @need_no_picking()
-  reply = @add_report(@need_fixture().scored(typed, @names_with_spaces()))
-  @fixture = none
+  report = reports.parse(line, @book().names_with_spaces())
+  reply = @admit(report)
+  @history.add_match(report)
   reply
 }
 
-fn Session.add_report(edit self, report: Report) -> List<Text> {
+fn Session.score(edit self, typed: Str) -> List<Text> {
   claim if succeeds {
-    @reports == old @reports + [report] and tells_of_newcomers(result, old @reports, @reports)
+    tells_of_newcomers(result, (old self).book().reports, @book().reports)
+  }
+
+  // The fixture becomes the next match, and the friend is never in it.
+  claim if succeeds {
+    (old self).book().fixture is some(fixture)
+      and @book().fixture is none
+      and @book().reports.last() is some(added)
+      and @book().reports == (old self).book().reports + [added]
+      and added.home.all(name => fixture.home.has(name))
+      and added.away.all(name => fixture.away.has(name))
+      and every name in added.home + added.away {
+        names.key(name) != names.key(@book().friend_name)
+      }
+  }
+
+  @need_no_picking()
+  report = @need_fixture().scored(typed, @book().names_with_spaces())
+  reply = @admit(report)
+  @history.play_fixture(report)
+  reply
+}
+
+// Refuses a result that can't be the next match, or else returns the reply to it.
+fn Session.admit(self, report: Report) -> List<Text> {
+  claim if succeeds {
+    tells_of_newcomers(result, @book().reports, @book().reports + [report])
   }
 
   claim if succeeds {
-    every name in report.home + report.away { names.key(name) != names.key(@friend_name) }
+    every name in report.home + report.away { names.key(name) != names.key(@book().friend_name) }
   }
 
-  if report.has_player(@friend_name) {
-    fail Refusal { message: "{@friend_name} is imaginary. List only the children you could see." }
+  if report.has_player(@book().friend_name) {
+    fail Refusal {
+      message: "{@book().friend_name} is imaginary. List only the children you could see.",
+    }
   }
 
-  unknown = newcomers.among(report.players(), @reports)
-  if newcomers.first_run_together(unknown, @reports) is some(name) {
+  unknown = newcomers.among(report.players(), @book().reports)
+  if newcomers.first_run_together(unknown, @book().reports) is some(name) {
     fail Refusal { message: newcomers.missed_comma(name) }
   }
 
-  @reports.push(report)
-  @note_change(:drop_last_report)
-  var reply: List<Text> = ["Match {@reports.size}: {report.summary()}"]
-  if @reports.size > 1 and not unknown.is_empty() { reply.push(newcomers.announce(unknown)) }
+  number = @book().reports.size + 1
+  var reply: List<Text> = ["Match {number}: {report.summary()}"]
+  if number > 1 and not unknown.is_empty() { reply.push(newcomers.announce(unknown)) }
   reply
 }
 
 fn Session.list_matches(self) -> List<Text> {
   @need_matches()
-  List.filled_by(@reports.size, at => "Match {at + 1}: {@reports[at].summary()}")
+  List.filled_by(@book().reports.size, at => "Match {at + 1}: {@book().reports[at].summary()}")
 }
 
 // Returns the position of the match whose number was typed.
 fn Session.find_match(self, typed: Str) -> Int {
   @need_matches()
-  if typed.to_int() is some(number) and 1 <= number <= @reports.size { return number - 1 }
-  fail Refusal { message: "Give a match number from 1 to {@reports.size}." }
+  if typed.to_int() is some(number) and 1 <= number <= @book().reports.size { return number - 1 }
+  fail Refusal { message: "Give a match number from 1 to {@book().reports.size}." }
 }
 
 fn Session.remove(edit self, number: Str) -> List<Text> {
   @need_no_picking()
   at = @find_match(number)
-  @note_change(:restore_reports(Frozen.of(@reports)))
-  ["Struck out: {@reports.remove(at).summary()}"]
+  ["Struck out: {@history.remove_match(at).summary()}"]
 }
 
 fn Session.rename(edit self, typed: Str) -> List<Text> {
@@ -482,48 +450,38 @@ fn Session.rename(edit self, typed: Str) -> List<Text> {
   }
 
   @need_no_picking()
-  in_fixture = @fixture?.players() else []
-  rename = renames.parse(typed, @names_with_spaces() + in_fixture)
-  before = @book()
-  after = rename.applied_to(before)
-  reply = rename.announce(before, after)
-  @replace_matches(after.reports)
-  @fixture = after.fixture
+  in_fixture = @book().fixture?.players() else []
+  rename = renames.parse(typed, @book().names_with_spaces() + in_fixture)
+  renamed = rename.applied_to(@book())
+  reply = rename.announce(@book(), renamed)
+  @history.rewrite(renamed)
   reply
 }
 
 fn Session.clear(edit self) -> List<Text> {
   // The reply has a second line, for the warning, just when a book loses matches.
   claim if succeeds {
-    (result.size == 2) == (old @has_book and @reports != old @reports)
+    (result.size == 2) == (old @has_book and @book().reports != (old self).book().reports)
   }
 
   @need_no_picking()
-  if @fixture is none { @need_matches() }
+  if @book().fixture is none { @need_matches() }
   var reply: List<Text> = ["All lines are closed. Type \"undo\" to reopen them."]
-  if @has_book and not @reports.is_empty() {
+  if @has_book and not @book().reports.is_empty() {
     reply.push("This clears the book too. Once you quit, its matches are gone for good.")
   }
 
-  @replace_matches([])
+  @history.start_over([])
   reply
 }
 
 fn Session.undo(edit self) -> List<Text> {
   @need_no_picking()
-  step = @undo_steps.pop() else fail Refusal { message: "There is nothing to undo." }
-  @fixture = take step.fixture
-  match take step.action {
-    :keep_reports => {}
-    :drop_last_report => _ = @reports.pop()
-    :restore_reports(earlier) => @reports = earlier.into_owned()
-    :restore_name(earlier) => {
-      @friend_name = earlier
-      return ["Undone. The friend is {@friend_name} again."]
-    }
+  match @history.undo() {
+    none => fail Refusal { message: "There is nothing to undo." }
+    some(:friend_name) => ["Undone. The friend is {@book().friend_name} again."]
+    some(:matches_or_fixture) => ["Undone. {@match_count()} on record."]
   }
-
-  ["Undone. {@match_count()} on record."]
 }
 
 // One `undo` is accepted after any rename, and gives back all that there was. Nothing calls this.
@@ -533,5 +491,5 @@ pub fn undo_takes_back_a_rename(before: Session, typed: Str) -> Bool {
   var after = copy before
   _ = after.rename(typed) catch _ { return true }
   _ = after.undo() catch _ { return false }
-  after.book() == before.book() and after.undo_steps == before.undo_steps
+  after.history == before.history
 }

@@ -32,7 +32,7 @@ test "a child with the initial V keeps it" {
 
 test "the friend is never given a name that a result would read as two children" {
   var session = session_after(["name Salt and Pepper"])
-  expect session.friend_name == unnamed
+  expect session.book().friend_name == unnamed
 }
 
 test "a child's name with any initial is recorded whole, wherever it's listed, and has a route" {
@@ -57,14 +57,14 @@ const name_parts: List<Text> = ["Tom", "V", "v", "vs", "and", "&", ",", "Jr,", "
 test "whatever name the friend is allowed means the friend in a route, and is never a child" {
   name = "{each("Sam", "V", "And")} {each(name_parts)}{each("", " Jerry")}"
   var session = session_after(["Sam 5-0 Ada, Ben, Cy", "name {name}"])
-  if session.friend_name == unnamed {
+  if session.book().friend_name == unnamed {
     expect name.words().any(word => word.lower_ascii() is "and" | "&" | "vs" or word.has(','))
     return
   }
 
   expect say(edit session, "route Ada, {name}").starts_with("The route of Ada and {name}\n")
   for result in ["{name}, Ada 1-0 Ben", "Ben 1-0 Ada, {name}"] { _ = say(edit session, result) }
-  expect session.reports.size == 1
+  expect session.book().reports.size == 1
 }
 
 test "a mistyped line gets one line in reply, and changes nothing" {
@@ -174,7 +174,7 @@ test "any conversation gets answers, and keeps the friend apart from the childre
   var session = session_after([])
   for choice in choices {
     expect not session.respond(lines[Int(choice) % lines.size]).is_empty()
-    expect League(session.reports).find(session.friend_name) is none
+    expect League(session.book().reports).find(session.book().friend_name) is none
   }
 
   _ = session.respond(noise)
@@ -193,9 +193,9 @@ test "no advice but undo costs a book a match, and the warning comes just when t
   lines = phrases.split('|').list()
   for _ in 0..40 {
     line = lines[rng.below(lines.size)]
-    before = copy session.reports
+    before = copy session.book().reports
     reply = say(edit session, line)
-    is_lost = session.reports.first_items(before.size) != before
+    is_lost = session.book().reports.first_items(before.size) != before
       and line.cut(' ').0 is not ("remove" | "rename" | "undo")
     expect reply.contains("gone for good") == (has_book and is_lost)
 
@@ -203,7 +203,8 @@ test "no advice but undo costs a book a match, and the warning comes just when t
     for advice in advice_in(reply).filter(advice => advice != "undo") {
       var obedient = copy session
       _ = say(edit obedient, advice)
-      expect obedient.reports.first_items(session.reports.size) == session.reports
+      expect obedient.book().reports.first_items(session.book().reports.size)
+        == session.book().reports
     }
   }
 }
