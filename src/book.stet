@@ -7,6 +7,7 @@ import unicode
 import ./fixtures { Fixture }
 import ./names { unnamed }
 import ./reports { Report }
+import ./typing
 
 const byte_order_mark = "\u{feff}"
 
@@ -86,6 +87,8 @@ fn parse_line(line: [u8], number: Int) -> Entry fails BadLine {
   parse_entry(line) catch e {
     reason = match e {
       Fault(fault) => fault.reason
+      typing.Flaw(:not_utf8) => "This is not UTF-8 text."
+      typing.Flaw(:control_characters) => "This has control characters in it."
       reports.Problem(problem) => problem.message()
       fixtures.Problem(problem) => problem.message()
       names.BadName(bad) => bad.message()
@@ -96,18 +99,12 @@ fn parse_line(line: [u8], number: Int) -> Entry fails BadLine {
 }
 
 fn parse_entry(bytes: [u8]) -> Entry {
-  text = bytes.utf8() else fail Fault { reason: "This is not UTF-8 text." }
-
   // An editor may show this as two lines. Read as one, the second could vanish into a name.
-  if unicode.trim(text).char_list().any(c => is_other_line_break(c)) {
+  if bytes.utf8() is some(text) and has_other_line_break(unicode.trim(text)) {
     fail Fault { reason: "This has an unusual line break in it. End each line with Enter." }
   }
 
-  line = unicode.words(text).join(" ")
-  if line.char_list().any(c => c.is_unsafe_to_print()) {
-    fail Fault { reason: "This has control characters in it." }
-  }
-
+  line = typing.tidy(bytes)
   (word, rest) = line.cut(' ')
   match word.lower_ascii()[..] {
     "" => :blank
@@ -119,8 +116,8 @@ fn parse_entry(bytes: [u8]) -> Entry {
 }
 
 // These count as whitespace, as CR and LF do, but don't end a line of the book.
-fn is_other_line_break(c: Char) -> Bool {
-  c is '\u{b}' | '\u{c}' | '\u{85}' | '\u{2028}' | '\u{2029}'
+fn has_other_line_break(text: Str) -> Bool {
+  text.char_list().any(c => c is '\u{b}' | '\u{c}' | '\u{85}' | '\u{2028}' | '\u{2029}')
 }
 
 fn parse_friend(name: Str) -> Text {

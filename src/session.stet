@@ -18,6 +18,7 @@ import ./reports { Report }
 import ./routes
 import ./season
 import ./tomorrow { Tomorrow }
+import ./typing
 
 const recent_matches = 5
 
@@ -90,6 +91,8 @@ pub fn Session.respond(edit self, typed: [u8]) -> List<Text> {
   @obey(typed) catch e {
     match e {
       Refusal(refusal) => [refusal.message]
+      typing.Flaw(:not_utf8) => ["That line is not UTF-8 text."]
+      typing.Flaw(:control_characters) => ["That line has control characters in it."]
       reports.Problem(problem) => [problem.message()]
       fixtures.Problem(problem) => [problem.message()]
       renames.Problem(problem) => [problem.message()]
@@ -111,12 +114,7 @@ fn Session.obey(edit self, typed: [u8]) -> List<Text> {
   // The matches decide who can be picked, so they don't change under a draft.
   claim if old @picking is not none { @book().reports == (old self).book().reports }
 
-  text = typed.utf8() else fail Refusal { message: "That line is not UTF-8 text." }
-  line = unicode.words(text).join(" ")
-  if line.char_list().any(c => c.is_unsafe_to_print()) {
-    fail Refusal { message: "That line has control characters in it." }
-  }
-
+  line = typing.tidy(typed)
   (word, rest) = line.cut(' ')
   command = word.lower_ascii()
   match (command[..], rest) {
