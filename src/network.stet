@@ -14,6 +14,10 @@ pub type Network {
   claim analysis.is_about(@analysis, @league)
   claim analysis.explains_lone_giant_killing(@analysis, @league)
 
+pub type NoLine { name: Text }
+
+pub fn NoLine.message(self) -> Text { "There is no {@name} line." }
+
 pub fn Network.new(reported: [Report], friend_name: Str) -> Network {
   claim league.records(result.league, reported)
 
@@ -57,6 +61,9 @@ pub fn Network.find(self, name: Str) -> Player? {
   if names.are_same(name, @friend_name) { return :friend }
   :child(try @league.find(name))
 }
+
+// Like `find`, for a name that has to have a line.
+pub fn Network.need(self, name: Str) -> Player { @find(name) else fail NoLine { name } }
 
 pub fn Network.name(self, player: Player) -> Text {
   match player {

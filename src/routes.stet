@@ -1,10 +1,48 @@
 // A head-to-head route: two lines, calling only at the matches that both played in.
+import unicode
 import ./diagram { Plan }
 import ./display { Display }
 import ./league { Player, Record }
 import ./maps
+import ./names
 import ./network { Network }
 import ./ratings { as_goals }
+
+pub table Problem | message: Str {
+  not_two_names   | "Give two names, like this: route Ada, Ben"
+  same_line       | "There is no Circle line. Give two different names."
+}
+
+// Reads a route's two names, which have to be those of different lines.
+pub fn parse(known: Network, typed: Str) -> (Player, Player) {
+  (first, second) = find_pair(known, typed)
+  if first == second { fail Problem.same_line }
+  (first, second)
+}
+
+// Two lines' names need nothing between them, even if they have spaces, as in "Ada Mr Nobody".
+fn find_pair(known: Network, typed: Str) -> (Player, Player) {
+  words = unicode.words(typed)
+  for cut in 1..words.size {
+    first = known.find(words[..cut].join(" ")) else continue
+    second = known.find(words[cut..].join(" ")) else continue
+    return (first, second)
+  }
+
+  for separator in [names.Separator.commas, names.Separator.spaces] {
+    if names.parse_list(typed, separator) is [first, second] {
+      return (known.need(first), known.need(second))
+    }
+  }
+
+  // Only now is a V taken for "versus", and not for an initial.
+  sides = words.split_where(word => word.equals_no_case_ascii("v"))
+  if sides is [first, second] and not first.is_empty() and not second.is_empty() {
+    return (known.need(first.join(" ")), known.need(second.join(" ")))
+  }
+
+  fail Problem.not_two_names
+}
 
 data Meetings {
   matches: List<Int> = [],

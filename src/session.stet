@@ -5,6 +5,7 @@ import ./book { Book }
 import ./diagram
 import ./display { Display }
 import ./fixtures { Fixture }
+import ./help
 import ./history { History }
 import ./league { League, Player }
 import ./maps
@@ -36,36 +37,6 @@ pub type Session {
 // A line that can't be obeyed. A command refuses before it changes anything.
 type Refusal { message: Text }
 
-const greeting: List<Text> = [
-  "THE INVISIBLE PLAYER'S LINE",
-  "Type a result, such as: Ada, Ben 3-1 Cy, Dev",
-  "Or type \"season\" to have one made up, or \"help\" for the commands.",
-]
-
-const help: List<Text> = [
-  "Ada, Ben 3-1 Cy, Dev   record a match",
-  "season [NUMBER]        make up a season; a number repeats one",
-  "map                    draw the season as a transit map",
-  "name NAME              name the imaginary friend",
-  "rankings               see what everyone is worth",
-  "route NAME, NAME       draw two players' head-to-head route",
-  "news [NUMBER|all]      hear the service announcements",
-  "draft                  pick tomorrow's sides against the computer",
-  "pick NAME              take a player; just the name will do",
-  "fixture                see the sides that were picked",
-  "score 3-1              record the fixture's real score, yours first",
-  "score 3-1 without Ada  the same, leaving out anyone who was away",
-  "cancel                 give up picking sides, or else drop the fixture",
-  "matches                list the results",
-  "remove NUMBER          strike out a match",
-  "rename Bne, Ben        mend a child's name in every match and the fixture",
-  "clear                  strike out every match, and the fixture",
-  "undo                   take back the last change",
-  "quit                   leave",
-  "Start with --book term.txt to save every change in that file, which you can",
-  "also edit by hand. Without a book, nothing is saved.",
-]
-
 pub fn Session.new(screen: Display, seed: Int) -> Session { Session { screen, seed } }
 
 pub fn Session.from_book(screen: Display, seed: Int, take opened: Book) -> Session {
@@ -77,7 +48,7 @@ pub fn Session.book(self) -> read Book { @history.book }
 pub fn Session.change_count(self) -> Int { @history.change_count() }
 
 pub fn Session.welcome(self) -> List<Text> {
-  var reply = greeting
+  var reply = help.greeting
   if @has_book { reply.push("Book: {@match_count()} on record.") }
   if @book().fixture is some(fixture) { reply.push(fixture.headline()) }
   reply
@@ -96,6 +67,8 @@ pub fn Session.respond(edit self, typed: [u8]) -> List<Text> {
       reports.Problem(problem) => [problem.message()]
       fixtures.Problem(problem) => [problem.message()]
       renames.Problem(problem) => [problem.message()]
+      routes.Problem(problem) => [problem.message]
+      network.NoLine(missing) => [missing.message()]
       names.BadName(bad) => [bad.message()]
     }
   }
@@ -120,7 +93,7 @@ fn Session.obey(edit self, typed: [u8]) -> List<Text> {
   match (command[..], rest) {
     ("", none) => []
     _ if @is_waiting(line) => @pick(line)  // The prompt asks for a name, so that comes first.
-    ("help" | "?", none) => help
+    ("help" | "?", none) => help.commands
     ("season", _) => @make_up_season(rest)
     ("map", none) => @draw_map()
     ("name", _) => @name_friend(rest)
@@ -230,41 +203,9 @@ fn Session.draw_map(self) -> List<Text> {
   reply
 }
 
-fn find_player(known: Network, name: Str) -> Player {
-  known.find(name) else fail Refusal { message: "There is no {name} line." }
-}
-
-// Known names need nothing between them, even if they have spaces, as in "Ada Mr Nobody".
-fn find_pair(known: Network, typed: Str) -> (Player, Player) {
-  words = unicode.words(typed)
-  for cut in 1..words.size {
-    first = known.find(words[..cut].join(" ")) else continue
-    second = known.find(words[cut..].join(" ")) else continue
-    return (first, second)
-  }
-
-  for separator in [names.Separator.commas, names.Separator.spaces] {
-    if names.parse_list(typed, separator) is [first, second] {
-      return (find_player(known, first), find_player(known, second))
-    }
-  }
-
-  // Only now is a V taken for "versus", and not for an initial.
-  sides = words.split_where(word => word.equals_no_case_ascii("v"))
-  if sides is [first, second] and not first.is_empty() and not second.is_empty() {
-    return (find_player(known, first.join(" ")), find_player(known, second.join(" ")))
-  }
-
-  fail Refusal { message: "Give two names, like this: route Ada, Ben" }
-}
-
 fn Session.draw_route(self, typed: Str) -> List<Text> {
   known = @network()
-  (first, second) = find_pair(known, typed)
-  if first == second {
-    fail Refusal { message: "There is no Circle line. Give two different names." }
-  }
-
+  (first, second) = routes.parse(known, typed)
   routes.draw(known, first, second, @screen)
 }
 
@@ -299,7 +240,7 @@ fn Session.is_waiting(self, name: Str) -> Bool {
 fn Session.pick(edit self, name: Str) -> List<Text> {
   known = @network()
   edit game = @picking else fail Refusal { message: "Type \"draft\" to start picking sides." }
-  player = find_player(known, name)
+  player = known.need(name)
   if not game.draft.waiting.has(player) {
     reason = if game.draft.side_of(player) is none { "has never played" } else { "is taken" }
     fail Refusal { message: "{known.name(player)} {reason}. Pick someone else." }
