@@ -10,24 +10,25 @@ pub type Captain { faith_percent: Int }
 pub fn Captain.new(edit rng: Rng) -> Captain { Captain { faith_percent: rng.between(10, 130) } }
 
 // The friend's worth on an average day, counting the days when the friend stays away.
-pub fn average_worth_of_friend(known: Network) -> Tenths {
-  found = known.analysis.friend
+pub fn average_worth_of_friend(network: Network) -> Tenths {
+  found = network.analysis.friend
   found.strength * found.appearances() / found.sides.size
 }
 
-fn Captain.opinion(self, known: Network, player: Player) -> Tenths {
-  if player != :friend { return known.rating(player) }
-  average_worth_of_friend(known) * @faith_percent / 100
+fn Captain.opinion(self, network: Network, player: Player) -> Tenths {
+  if player != :friend { return network.rating(player) }
+  average_worth_of_friend(network) * @faith_percent / 100
 }
 
-pub fn Captain.choose(self, known: Network, waiting: [Player]) -> Player? {
-  waiting.min_by(player => -@opinion(known, player))
+pub fn Captain.choose(self, network: Network, waiting: [Player]) -> Player? {
+  waiting.min_by(player => -@opinion(network, player))
 }
 
 // Whether the captain might take the friend next, if you take the best child. It errs on the side
 // of a false alarm, so that you still have to decide what you dare.
-pub fn Captain.is_tempted(self, known: Network, waiting: [Player]) -> Bool {
-  children = waiting.filter(player => player != :friend).sorted_by(player => -known.rating(player))
+pub fn Captain.is_tempted(self, network: Network, waiting: [Player]) -> Bool {
+  children =
+    waiting.filter(player => player != :friend).sorted_by(player => -network.rating(player))
   runner_up = children.get(1) else return true
-  @opinion(known, :friend) + ratings.one_goal / 2 >= known.rating(runner_up)
+  @opinion(network, :friend) + ratings.one_goal / 2 >= network.rating(runner_up)
 }

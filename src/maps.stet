@@ -30,9 +30,9 @@ const stations: List<Text> = [
 pub fn station(at: Int) -> Text { "Match {at + 1}, {stations[at % stations.size]}" }
 
 // A child's side is the one that was reported, and the friend's is the one that was found.
-pub spec fn side_played(known: Network, at: Int, player: Player) -> Side? {
-  :child(child) = player else return known.analysis.friend.sides.get(at) else none
-  game = known.league.matches.get(at) else return none
+pub spec fn side_played(network: Network, at: Int, player: Player) -> Side? {
+  :child(child) = player else return network.analysis.friend.sides.get(at) else none
+  game = network.league.matches.get(at) else return none
   if game.home.players.has(child) { return :home }
   if game.away.players.has(child) { :away } else { none }
 }
@@ -42,34 +42,37 @@ pub spec fn is_placed(sides: Sides, player: Player, side: Side?) -> Bool {
 }
 
 // Every line through every match. The lines end in the order of the rankings.
-pub fn whole_season(known: Network) -> Plan {
-  claim result.stops.size == known.league.matches.size
+pub fn whole_season(network: Network) -> Plan {
+  claim result.stops.size == network.league.matches.size
   claim every at, drawn in result.stops {
     every player: Player {
-      is_placed(drawn.sides, player, side_played(known, at, player))
+      is_placed(drawn.sides, player, side_played(network, at, player))
     }
   }
 
   Plan {
-    lines: lines(known, known.players()),
-    stops: List.filled_by(known.league.matches.size, at => stop(known, at, known.players())),
-    endings: endings(known, known.players()),
+    lines: lines(network, network.players()),
+    stops: List.filled_by(network.league.matches.size, at => stop(network, at, network.players())),
+    endings: endings(network, network.players()),
   }
 }
 
-pub fn endings(known: Network, shown: [Player]) -> List<(Player, Text)> {
-  known.ranked().filter(player => shown.has(player)).map(player => {
-    (player, "{known.rank(player)}. {known.name(player)}, worth {as_goals(known.rating(player))}")
+pub fn endings(network: Network, shown: [Player]) -> List<(Player, Text)> {
+  network.ranked().filter(player => shown.has(player)).map(player => {
+    (
+      player,
+      "{network.rank(player)}. {network.name(player)}, worth {as_goals(network.rating(player))}",
+    )
   })
 }
 
-pub fn lines(known: Network, shown: [Player]) -> List<Line> {
+pub fn lines(network: Network, shown: [Player]) -> List<Line> {
   claim result.size == shown.size and every at, line in result { line.player == shown[at] }
 
-  letters = badges(known.league.children)
+  letters = badges(network.league.children)
   shown.map(player => {
     badge = if player is :child(child) { letters[child] } else { '?' }
-    name = known.name(player)
+    name = network.name(player)
     Line { player, badge, name: if needs_badge(name, badge) { "{name} ({badge})" } else { name } }
   })
 }
@@ -105,42 +108,45 @@ fn can_be_badge(c: Char) -> Bool {
 }
 
 // A match's interchange, with just the `shown` lines in it.
-pub fn stop(known: Network, at: Int, shown: [Player]) -> Stop {
+pub fn stop(network: Network, at: Int, shown: [Player]) -> Stop {
   claim every player: Player {
     is_placed(
       result.sides,
       player,
-      if shown.has(player) { side_played(known, at, player) } else { none },
+      if shown.has(player) { side_played(network, at, player) } else { none },
     )
   }
 
   sides = Sides(
-    home: shown.filter(player => known.side_in(at, player) == :home),
-    away: shown.filter(player => known.side_in(at, player) == :away),
+    home: shown.filter(player => network.side_in(at, player) == :home),
+    away: shown.filter(player => network.side_in(at, player) == :away),
   )
 
   var caption: List<Label> = [Label { text: station(at), ink: :bold }]
   for side in Side.all {
-    team = known.league.matches[at].team(side)
-    children = team.players.map(child => known.name(:child(child)))
+    team = network.league.matches[at].team(side)
+    children = team.players.map(child => network.name(:child(child)))
     caption.push(Label { text: "{team.goals}  {children.join(", ")}" })
   }
 
-  Stop { sides, caption: caption + explain_upset(known, at) }
+  Stop { sides, caption: caption + explain_upset(network, at) }
 }
 
-fn explain_upset(known: Network, at: Int) -> List<Label> {
-  outcome = known.analysis.outcomes[at]
+fn explain_upset(network: Network, at: Int) -> List<Label> {
+  outcome = network.analysis.outcomes[at]
   underdogs = outcome.upset_by() else return []
   alone = outcome.predicted * underdogs.sign
   who = if outcome.real == 0 { "underdogs" } else { "winners" }
   upset = Label { text: "UPSET: {who} should have {verdict(alone)}.", ink: :bold }
-  if known.side_in(at, :friend) is none {
-    return [upset, Label { text: "Too small a job for {known.friend_name}.", adds_full_stop: true }]
+  if network.side_in(at, :friend) is none {
+    return [
+      upset,
+      Label { text: "Too small a job for {network.friend_name}.", adds_full_stop: true },
+    ]
   }
 
-  helped = verdict(alone + known.rating(:friend))
-  [upset, Label { text: "With {known.friend_name}, they'd have {helped}.", ink: :line(:friend) }]
+  helped = verdict(alone + network.rating(:friend))
+  [upset, Label { text: "With {network.friend_name}, they'd have {helped}.", ink: :line(:friend) }]
 }
 
 fn verdict(margin: Tenths) -> Text {

@@ -47,8 +47,8 @@ test "each line shows its own badge, whatever the names" {
 }
 
 test "a small map" {
-  known = network_of(["Ada 0-1 Ben Cy", "Ben 3-0 Ada Cy"])
-  expect diagram.draw(whole_season(known), Display {}) == [
+  network = network_of(["Ada 0-1 Ben Cy", "Ben 3-0 Ada Cy"])
+  expect diagram.draw(whole_season(network), Display {}) == [
     "   ╭┄┄┄┄┄┄┄┄┄┄┄┄┄┄┄ Nobody (?)",
     "   ┆   ╭─────────── Ada",
     "   ┆   │   ╭─────── Ben",

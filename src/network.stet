@@ -1,4 +1,4 @@
-// All that is known about the playground: the matches, the ratings and the friend.
+// The playground as the maps show it: the matches, the ratings and the friend.
 import ./analysis { Analysis }
 import ./league { League, Player, Record, Side }
 import ./names
@@ -25,10 +25,10 @@ pub fn Network.new(reported: [Report], friend_name: Str) -> Network {
   Network { analysis: analysis.analyze(played), league: played, friend_name }
 }
 
-pub spec fn has_played(known: Network, player: Player) -> Bool {
+pub spec fn has_played(network: Network, player: Player) -> Bool {
   match player {
-    :child(child) => 0 <= child < known.league.children.size
-    :friend => any side in known.analysis.friend.sides { side is not none }
+    :child(child) => 0 <= child < network.league.children.size
+    :friend => any side in network.analysis.friend.sides { side is not none }
   }
 }
 

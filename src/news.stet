@@ -35,11 +35,11 @@ fn overtakings(field: [Child], before: [Tenths], after: [Tenths]) -> List<Overta
 }
 
 // The announcements for the matches from `first` up to, but not including, `end`.
-pub fn announce(known: Network, first: Int, end: Int, screen: Display) -> List<Text> {
+pub fn announce(network: Network, first: Int, end: Int, screen: Display) -> List<Text> {
   var board = List<Text>()
   for at in first..end {
     board.push(screen.paint(:bold, maps.station(at)))
-    for notice in notices(known, at) {
+    for notice in notices(network, at) {
       for row in display.wrap(notice, screen.columns - 2) { board.push("  {row}") }
     }
   }
@@ -47,19 +47,19 @@ pub fn announce(known: Network, first: Int, end: Int, screen: Display) -> List<T
   board
 }
 
-fn notices(known: Network, at: Int) -> List<Text> {
-  children = known.league.children
-  veterans = known.league.children_after(at)
-  newcomers = children[veterans..known.league.children_after(at + 1)]
+fn notices(network: Network, at: Int) -> List<Text> {
+  children = network.league.children
+  veterans = network.league.children_after(at)
+  newcomers = children[veterans..network.league.children_after(at + 1)]
   var said = List<Text>()
   if not newcomers.is_empty() { said.push("Now in service: {names.listed(newcomers)}.") }
-  if known.side_in(at, :friend) is not none {
-    said.push("{known.friend_name} made an unscheduled stop. Nothing to see.")
+  if network.side_in(at, :friend) is not none {
+    said.push("{network.friend_name} made an unscheduled stop. Nothing to see.")
   }
 
-  before = known.analysis.ratings_after(known.league, at)
-  after = known.analysis.ratings_after(known.league, at + 1)
-  for place, move in overtakings(known.league.everyone()[..veterans], before, after) {
+  before = network.analysis.ratings_after(network.league, at)
+  after = network.analysis.ratings_after(network.league, at + 1)
+  for place, move in overtakings(network.league.everyone()[..veterans], before, after) {
     rivals = move.passed.map(rival => children[rival])
     var notice = "{children[move.climber]} has overtaken {names.listed(rivals)}."
     if place == 0 {

@@ -1,8 +1,8 @@
 import ./helpers/playground { network_of }
 
 test "an overtaking is announced once, and a newcomer overtakes nobody" {
-  known = network_of(["Ada 1-0 Ben", "Ada 0-1 Ben", "Ada 0-1 Ben", "Ada 0-1 Ben", "Cy 3-0 Ada"])
-  expect announce(known, 0, 5, Display {}).join("\n") == """
+  network = network_of(["Ada 1-0 Ben", "Ada 0-1 Ben", "Ada 0-1 Ben", "Ada 0-1 Ben", "Cy 3-0 Ada"])
+  expect announce(network, 0, 5, Display {}).join("\n") == """
     Match 1, Bike Sheds
       Now in service: Ada and Ben.
     Match 2, Wet Paint
@@ -17,8 +17,8 @@ test "an overtaking is announced once, and a newcomer overtakes nobody" {
 }
 
 test "nobody overtakes on the friend's goals" {
-  known = network_of(["Ada 3-0 Ben", "Ada 3-0 Ben", "Ada 0-9 Ben"])
-  expect notices(known, 2) == ["Nobody made an unscheduled stop. Nothing to see."]
+  network = network_of(["Ada 3-0 Ben", "Ada 3-0 Ben", "Ada 0-9 Ben"])
+  expect notices(network, 2) == ["Nobody made an unscheduled stop. Nothing to see."]
 }
 
 expect overtakings([0, 1, 2], [30, 20, 10], [10, 20, 30])

@@ -1,8 +1,8 @@
 import ./helpers/playground { network_of }
 
 test "the friend is ranked with the children, and equals share a rank" {
-  known = network_of(["Ada 0-1 Ben Cy", "Ada 3-0 Ben Cy", "Ada 1-2 Ben Cy"])
-  expect draw(known, Display {}).join("\n") == """
+  network = network_of(["Ada 0-1 Ben Cy", "Ada 3-0 Ben Cy", "Ada 1-2 Ben Cy"])
+  expect draw(network, Display {}).join("\n") == """
        Line    P  W  D  L  Worth
     1  Nobody  1  1  0  0    4.0  ┄┄┄┄┄┄┄┄┄┄┄┄┄┄┄┄┄┄┄┄┄┄┄┄┄┄┄┄┄┄┄┄○
     2  Ada     3  1  0  2    1.0  ────────●

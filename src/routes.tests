@@ -23,17 +23,17 @@ test "strangers have no route" {
 }
 
 test "the dotted line is on a route through an upset, once" {
-  known = network_of(["Ada 5-0 Ben Cy Dev"])
-  printed = draw(known, :child(1), each(Player.child(0), Player.friend), Display {})
+  network = network_of(["Ada 5-0 Ben Cy Dev"])
+  printed = draw(network, :child(1), each(Player.child(0), Player.friend), Display {})
   expect trace_all(printed).count(journey => journey.is_dotted) == 1
 }
 
 test "a route's tallies and gap agree with the reported matches" {
   var rng = random.new(each(0..10))
   reported = List.filled_by(30, _ => free_for_all(edit rng, class_of(4), 2))
-  known = Network(reported, "Nobody")
+  network = Network(reported, "Nobody")
   (first, second) = each((0, 1), (1, 0), (2, 3))
-  (name, other_name) = (known.league.children[first], known.league.children[second])
+  (name, other_name) = (network.league.children[first], network.league.children[second])
 
   // Each match that both played in: whether as teammates, and the sign of the first one's lead.
   met = reported
@@ -48,9 +48,9 @@ test "a route's tallies and gap agree with the reported matches" {
 
   rivals = [1, -1, 0].map(lead => met.count(day => day == (false, lead)))
   together = [1, -1, 0].map(lead => met.count(day => day == (true, lead)))
-  gap = known.analysis.ratings[first] - known.analysis.ratings[second]
+  gap = network.analysis.ratings[first] - network.analysis.ratings[second]
   leader = if gap > 0 { name } else { other_name }
-  printed = draw(known, :child(first), :child(second), Display {})
+  printed = draw(network, :child(first), :child(second), Display {})
   expect trace_all(printed).all(journey => journey.places.size == met.size)
   expect printed.last_items(3) == [
     "As rivals: {name} won {rivals[0]}, {other_name} won {rivals[1]}, {rivals[2]} drawn.",

@@ -2,10 +2,10 @@ import ./helpers/playground { Place, class_of, free_for_all, network_of }
 import ./helpers/tracer { trace_all }
 
 // Picks the best player left each time, starting with the friend, and returns the last reply.
-fn play_out(known: Network, seed: Int) -> Text {
-  var game = Tomorrow(known, seed), reply = ""
+fn play_out(network: Network, seed: Int) -> Text {
+  var game = Tomorrow(network, seed), reply = ""
   while game.draft.turn() is not none {
-    reply = game.pick(known, game.draft.waiting[0], Display {}).join("\n")
+    reply = game.pick(network, game.draft.waiting[0], Display {}).join("\n")
   }
 
   reply
@@ -13,14 +13,14 @@ fn play_out(known: Network, seed: Int) -> Text {
 
 test "after every pick, each line leads to the side that it's on" {
   seed = each(0..10)
-  known = Network(season.make_up(seed, "Nobody").reports, "Nobody")
-  var game = Tomorrow(known, seed), rng = random.new(seed)
+  network = Network(season.make_up(seed, "Nobody").reports, "Nobody")
+  var game = Tomorrow(network, seed), rng = random.new(seed)
   while rng.choice(game.draft.waiting) is some(choice) {
-    expect game.pick(known, choice, Display {}).count(line => line.ends_with(" Tomorrow")) == 2
-    journeys = trace_all(game.draw_latest(known, Display {}))
+    expect game.pick(network, choice, Display {}).count(line => line.ends_with(" Tomorrow")) == 2
+    journeys = trace_all(game.draw_latest(network, Display {}))
     expect journeys.size == 10
     for journey in journeys {
-      player = known.find(journey.start.trim_suffix(" (?)")) else panic("a line has no name")
+      player = network.find(journey.start.trim_suffix(" (?)")) else panic("a line has no name")
       expect (journey.places[1] == Place.home) == game.draft.yours.has(player)
       expect (journey.places[1] == Place.away) == game.draft.theirs.has(player)
     }
@@ -30,10 +30,10 @@ test "after every pick, each line leads to the side that it's on" {
 test "a class of 30 can be followed to the sides that the replies name, with nobody left out" {
   set_time_limit(120s)
   var rng = random.new(1)
-  known = Network(List.filled_by(12, _ => free_for_all(edit rng, class_of(30), 12)), "Nobody")
-  var game = Tomorrow(known, 1), picked = Map<Text, Place>()
+  network = Network(List.filled_by(12, _ => free_for_all(edit rng, class_of(30), 12)), "Nobody")
+  var game = Tomorrow(network, 1), picked = Map<Text, Place>()
   while rng.choice(game.draft.waiting) is some(choice) {
-    reply = game.pick(known, choice, Display {})
+    reply = game.pick(network, choice, Display {})
     for at, line in reply {
       (start, some(rest)) = line.cut_text("pick") else continue
       (name, place) = match start {
@@ -57,10 +57,10 @@ test "a class of 30 can be followed to the sides that the replies name, with nob
 }
 
 test "a friend who played one match in three turns up about that often, and decides the match" {
-  known = network_of(["Ada 0-1 Ben Cy", "Ada 3-0 Ben Cy", "Ada 1-2 Ben Cy"])
+  network = network_of(["Ada 0-1 Ben Cy", "Ada 3-0 Ben Cy", "Ada 1-2 Ben Cy"])
   var visits = 0
   for seed in 0..300 {
-    reply = play_out(known, seed)
+    reply = play_out(network, seed)
     expect reply.contains("Forecast: the captain by 1.0.")
     expect reply.contains("If Nobody comes: you by 3.0.")
     expect reply.contains("Nobody has turned up.") == reply.ends_with("You win.")
@@ -76,12 +76,12 @@ test "without an upset, there are only children to pick" {
 }
 
 test "a friend whom the captain picks plays for the captain" {
-  known = network_of(["Ada 0-1 Ben Cy", "Ada 3-0 Ben Cy", "Ada 1-2 Ben Cy"])
+  network = network_of(["Ada 0-1 Ben Cy", "Ada 3-0 Ben Cy", "Ada 1-2 Ben Cy"])
   var visits = 0
   for seed in 0..100 {
-    var game = Tomorrow(known, seed), reply = ""
+    var game = Tomorrow(network, seed), reply = ""
     while game.draft.waiting.last() is some(weakest) {
-      reply = game.pick(known, weakest, Display {}).join("\n")
+      reply = game.pick(network, weakest, Display {}).join("\n")
     }
 
     // You have two of the children, and the captain has the third and the friend.

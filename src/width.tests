@@ -95,12 +95,12 @@ test "an evenly split class of 30 still fits in 80 columns after its 38th match"
 }
 
 test "long captions and narrow windows never push a row of track over the edge" {
-  known = network_of([
+  network = network_of([
     "Wolfeschlegelsteinhausenbergerdorff, 小明 5-0 Big Sam, Little Sam, Zoë, The Other Sam",
     "Zoë, Big Sam 1-1 小明, Little Sam",
   ])
   columns = each(32, 45, 60, 80)
-  printed = diagram.draw(maps.whole_season(known), Display { columns })
+  printed = diagram.draw(maps.whole_season(network), Display { columns })
   expect trace_all(printed).size == 7
   expect printed.all(line => line.starts_with("[") or unicode.display_width(line) <= columns)
   expect printed.any(line => line.contains("Wolfeschlegelsteinhausenbergerdorff"))

@@ -4,11 +4,11 @@ part of session
 const recent_matches = 5
 
 fn Session.draw_map(self) -> List<Text> {
-  known = @network()
-  plan = if @picking is some(game) { game.plan(known, 0) } else { maps.whole_season(known) }
+  network = @network()
+  plan = if @picking is some(game) { game.plan(network, 0) } else { maps.whole_season(network) }
   var reply = diagram.draw(plan, @screen)
-  reply.extend(["", maps.key, rankings.verdict(known)])
-  if known.has_friend() and @book().friend_name == unnamed {
+  reply.extend(["", maps.key, rankings.verdict(network)])
+  if network.has_friend() and @book().friend_name == unnamed {
     reply.push("Who is it? Name them, like this: name Mr Nobody")
   }
 
@@ -20,9 +20,9 @@ fn Session.draw_map(self) -> List<Text> {
 }
 
 fn Session.draw_route(self, typed: Str) -> List<Text> {
-  known = @network()
-  (first, second) = routes.parse(known, typed)
-  routes.draw(known, first, second, @screen)
+  network = @network()
+  (first, second) = routes.parse(network, typed)
+  routes.draw(network, first, second, @screen)
 }
 
 fn Session.announce(self, typed: Str?) -> List<Text> {

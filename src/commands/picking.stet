@@ -2,10 +2,10 @@
 part of session
 
 fn Session.start_picking(edit self) -> List<Text> {
-  known = @network()
-  game = @picking.take() else Tomorrow(known, @next_seed())
+  network = @network()
+  game = @picking.take() else Tomorrow(network, @next_seed())
   @picking = game
-  game.briefing(known, @screen)
+  game.briefing(network, @screen)
 }
 
 // Whether sides are being picked, and this is the name of someone who can still be taken.
@@ -16,18 +16,18 @@ fn Session.is_waiting(self, name: Str) -> Bool {
 }
 
 fn Session.pick(edit self, name: Str) -> List<Text> {
-  known = @network()
+  network = @network()
   edit game = @picking else fail Refusal { message: "Type \"draft\" to start picking sides." }
-  player = known.need(name)
+  player = network.need(name)
   if not game.draft.waiting.has(player) {
     reason = if game.draft.side_of(player) is none { "has never played" } else { "is taken" }
-    fail Refusal { message: "{known.name(player)} {reason}. Pick someone else." }
+    fail Refusal { message: "{network.name(player)} {reason}. Pick someone else." }
   }
 
-  reply = game.pick(known, player, @screen)
+  reply = game.pick(network, player, @screen)
   if game.draft.turn() is not none { return reply }
 
-  picked = game.fixture(known)
+  picked = game.fixture(network)
   @picking = none
   fixture = picked else return reply
   @history.set_fixture(fixture)

@@ -11,11 +11,11 @@ import ./tracer { captions, trace_all }
 // Each line has to lead from a name, through just that player's teams, to the same name. Each
 // interchange has to be captioned with its own match.
 pub fn expect_true_map(reported: [Report], screen: Display = Display {}) -> List<Text> {
-  known = Network(reported, "Nobody")
-  printed = diagram.draw(maps.whole_season(known), screen)
+  network = Network(reported, "Nobody")
+  printed = diagram.draw(maps.whole_season(network), screen)
   journeys = trace_all(printed)
   var expected = Set.of(reported.flat_map(report => report.players()))
-  if known.has_friend() { expected.add("Nobody") }
+  if network.has_friend() { expected.add("Nobody") }
   expect journeys.map(journey => journey.name()).sorted() == expected.keys().sorted()
 
   written = captions(printed)
@@ -33,7 +33,7 @@ pub fn expect_true_map(reported: [Report], screen: Display = Display {}) -> List
     expect journey.is_dotted == (name == "Nobody")
     expect journey.end.contains(". {name}, worth")
     expect journey.places == List.filled_by(reported.size, at => {
-      side = if name == "Nobody" { known.analysis.friend.sides[at] } else { none }
+      side = if name == "Nobody" { network.analysis.friend.sides[at] } else { none }
       if reported[at].home.has(name) or side == :home { return Place.home }
       if reported[at].away.has(name) or side == :away { Place.away } else { Place.resting }
     })
