@@ -42,8 +42,8 @@ pub fn check_fits_result(name: Str) {
 }
 
 // Reads "3-1" or "3-1 without Ada, Ben" as this fixture's result. The absentees are listed as in a
-// result, so `known_names` stay whole without a comma, and so do the fixture's own.
-pub fn Fixture.scored(self, typed: Str, known_names: [Text]) -> Report {
+// result, so `whole_names` need no comma, and nor do the fixture's own.
+pub fn Fixture.scored(self, typed: Str, whole_names: [Text]) -> Report {
   // Nobody is added, and nobody changes sides.
   claim if succeeds {
     (every name in result.home { @home.has(name) })
@@ -56,15 +56,15 @@ pub fn Fixture.scored(self, typed: Str, known_names: [Text]) -> Report {
     fail Problem.bad_score
   }
 
-  absent = parse_absentees(words[end..], known_names + @players())
+  absent = parse_absentees(words[end..], whole_names + @players())
   @played_without(absent, home_goals, away_goals)
 }
 
-fn parse_absentees(words: [Str], known_names: [Text]) -> List<Text> {
+fn parse_absentees(words: [Str], whole_names: [Text]) -> List<Text> {
   first = words.first() else return []
   if not first.equals_no_case_ascii("without") { fail Problem.bad_score }
   list = words[1..].join(" ")
-  absent = names.parse_list(list, names.separator_of(list), known_names)
+  absent = names.parse_list(list, names.separator_of(list), whole_names)
   if absent.is_empty() { fail Problem.bad_score }
   absent
 }

@@ -39,15 +39,20 @@ pub fn separator_of(line: Str) -> Separator {
   if line.has(',') { :commas } else { :spaces }
 }
 
-// `known` has names that are already in use, which stay whole even if they have spaces.
-pub fn parse_list(text: Str, separator: Separator, known: [Text] = []) -> List<Text> {
+// Each of `whole_names` is read as one name, even where spaces separate the others.
+pub fn parse_list(text: Str, separator: Separator, whole_names: [Text] = []) -> List<Text> {
   spaced = text.replace(",", " , ")
   words = unicode.words(spaced)
   var found = List<Text>()
   for run in words.split_where(word => is_joining_word(word)) {
     var at = 0
     while at < run.size {
-      end = if separator == :commas { run.size } else { at + first_name_size(run[at..], known) }
+      end = if separator == :commas {
+        run.size
+      } else {
+        at + first_name_size(run[at..], whole_names)
+      }
+
       found.push(parse(run[at..end].join(" ")))
       at = end
     }
@@ -59,10 +64,10 @@ pub fn parse_list(text: Str, separator: Separator, known: [Text] = []) -> List<T
 // Whether a list that has this in it would read it as a single name.
 pub fn is_one_name(name: Str) -> Bool { parse_list(name, :commas) == [name] }
 
-// The number of words in the longest known name that these words start with, or else 1.
-fn first_name_size(words: [Str], known: [Text]) -> Int {
+// The number of words in the longest of `whole_names` that these words start with, or else 1.
+fn first_name_size(words: [Str], whole_names: [Text]) -> Int {
   var longest = 1
-  for name in known {
+  for name in whole_names {
     size = name.count(" ") + 1
     if longest < size <= words.size and are_same(words[..size].join(" "), name) { longest = size }
   }

@@ -34,10 +34,16 @@ pub fn among(typed: [Text], on_record: [Report]) -> List<Text> {
   unknown
 }
 
+pub fn is_new(name: Str, on_record: [Report]) -> Bool {
+  claim result == not is_known(name, on_record)
+
+  among([name], on_record).has(name)
+}
+
 // The first of these new names that is just other known children with the commas left out.
 pub fn first_run_together(unknown: [Text], on_record: [Report]) -> Text? {
   if not unknown.any(name => name.has(' ')) { return none }
-  played = League(on_record)
+  played = League(on_record)  // This has an index, for looking up many runs of words.
   unknown.first_where(name => is_run_of_children(name, played))
 }
 

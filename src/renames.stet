@@ -33,10 +33,10 @@ fn Rename.both_in(self, place: Str) -> Text {
   "{@wrong} and {@right} are both in {place}, so they can't be one child."
 }
 
-// The two names are listed as in a result, so `known_names` stay whole without a comma.
-pub fn parse(typed: Str, known_names: [Text]) -> Rename {
+// The two names are listed as in a result, so `whole_names` need no comma.
+pub fn parse(typed: Str, whole_names: [Text]) -> Rename {
   [wrong, right] =
-    names.parse_list(typed, names.separator_of(typed), known_names) else fail Problem.not_two_names
+    names.parse_list(typed, names.separator_of(typed), whole_names) else fail Problem.not_two_names
   Rename { wrong, right }
 }
 
@@ -109,7 +109,7 @@ pub fn Rename.applied_to(self, before: Book) -> Book {
 
 fn Rename.check(self, before: Book) {
   // The friend can share a name with a child who is only in the fixture, and the child comes first.
-  if not @is_in_fixture(before) and not is_known(@wrong, before) {
+  if not @is_in_fixture(before) and newcomers.is_new(@wrong, before.reports) {
     if names.are_same(@wrong, before.friend_name) { fail Problem.friend_as_child }
     fail Problem.no_line(@wrong)
   }
@@ -129,16 +129,12 @@ fn Rename.check(self, before: Book) {
 pub fn Rename.announce(self, before: Book, after: Book) -> List<Text> {
   count = before.reports.count(report => report.has_player(@wrong))
   var reply: List<Text> = ["{@wrong} is now {@right}, in {count.with_noun("match", "matches")}."]
-  if not @is_respelling() and is_known(@right, before) {
+  if not @is_respelling() and not newcomers.is_new(@right, before.reports) {
     reply.push("The two lines are joined. If that is a slip, type \"undo\".")
   }
 
   if @is_in_fixture(before) and after.fixture is some(fixture) { reply.push(fixture.headline()) }
   reply
-}
-
-fn is_known(name: Str, before: Book) -> Bool {
-  before.reports.any(report => report.has_player(name))
 }
 
 fn Rename.is_in_fixture(self, before: Book) -> Bool {

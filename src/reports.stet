@@ -61,11 +61,11 @@ pub fn parse_score(text: Str) -> (Goals, Goals) {
 // Whether the line is an attempt at a report, even a faulty one.
 pub fn has_score(line: Str) -> Bool { unicode.words(line).any(word => is_part_of_score(word)) }
 
-pub fn parse(line: Str, known_names: [Text] = []) -> Report {
-  parse_separated(line, names.separator_of(line), known_names)
+pub fn parse(line: Str, whole_names: [Text] = []) -> Report {
+  parse_separated(line, names.separator_of(line), whole_names)
 }
 
-pub fn parse_separated(line: Str, separator: names.Separator, known_names: [Text] = []) -> Report {
+pub fn parse_separated(line: Str, separator: names.Separator, whole_names: [Text] = []) -> Report {
   words = unicode.words(line)
   start = words.find_where(word => is_part_of_score(word)) else fail Problem.bad_score
   var end = start
@@ -74,8 +74,8 @@ pub fn parse_separated(line: Str, separator: names.Separator, known_names: [Text
   (home_goals, away_goals) = parse_score(words[start..end].join(" "))
   if words.get(end) == "v" { end += 1 }  // As in "Ada 3-1 v Ben". A capital V is an initial.
 
-  home = names.parse_list(words[..start].join(" "), separator, known_names)
-  away = names.parse_list(words[end..].join(" "), separator, known_names)
+  home = names.parse_list(words[..start].join(" "), separator, whole_names)
+  away = names.parse_list(words[end..].join(" "), separator, whole_names)
   check_sides(home, away)
   Report { home, home_goals, away_goals, away }
 }

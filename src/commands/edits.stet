@@ -37,7 +37,7 @@ fn Session.name_friend(edit self, typed: Str?) -> List<Text> {
     fail Refusal { message: "That sounds like a list. Give one name, like this: name Mr Nobody" }
   }
 
-  if League(@book().reports).find(name) is not none {
+  if not newcomers.is_new(name, @book().reports) {
     fail Refusal { message: "{name} is a real child. Choose another name." }
   }
 
