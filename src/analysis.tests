@@ -80,7 +80,7 @@ test "when the same sides keep meeting, the friend is in the odd result out, whe
 // `make_up` throws away the seasons that the tool gets most wrong, which would flatter a measure.
 fn unsifted_season(seed: Int) -> Season {
   var rng = random.new(seed)
-  season.draw(edit rng, "Somebody")
+  season.make_up_once(edit rng, "Somebody")
 }
 
 test "the visits are found just as often when one of them is the first match" {
@@ -151,7 +151,7 @@ fn friend_given(played: League, rated: [Tenths]) -> Friend {
   }))
 }
 
-fn drawn_league(seed: Int, most_goals: Goals) -> League {
+fn random_league(seed: Int, most_goals: Goals) -> League {
   var rng = random.new(seed)
   class = class_of(rng.between(2, 10))
   League(List.filled_by(rng.between(1, 15), _ => free_for_all(edit rng, class, most_goals)))
@@ -161,7 +161,7 @@ test "the ratings are the fit for the published friend, or in a few seasons a te
   set_time_limit(120s)
   var inexact = 0
   for seed in 0..1000 {
-    played = drawn_league(seed, 12)
+    played = random_league(seed, 12)
     found = analyze(played)
     fitted = ratings_given(played, found.friend)
     expect played.everyone().all(child => (found.ratings[child] - fitted[child]).abs() <= 1)
@@ -172,7 +172,7 @@ test "the ratings are the fit for the published friend, or in a few seasons a te
 }
 
 test "more rounds only lead back to the published ratings, however high the scores" {
-  played = drawn_league(each(0..40), each(12, 999, Goals.max_value()))
+  played = random_league(each(0..40), each(12, 999, Goals.max_value()))
   published = analyze(played).ratings
   var rated = copy published, passed = Set<List<Tenths>>()
   while passed.add(rated) { rated = ratings_given(played, friend_given(played, rated)) }

@@ -53,7 +53,7 @@ const line_endings: List<Text> = ["\n", "\r", "\r\n"]
 const other_breaks = "\u{b}\u{c}\u{1c}\u{1d}\u{1e}\u{85}\u{2028}\u{2029}"
 
 // Some lines are blank. Each match has its own score, and the friend and the fixture come anywhere.
-fn draw_book(edit rng: Rng) -> List<Text> {
+fn random_book(edit rng: Rng) -> List<Text> {
   var lines = List.filled_by(rng.below(4), goals => "match Ada {goals}-0 Ben")
   lines.extend(["friend Mr Nobody", "fixture Ada vs Ben"])
   lines.grow_by(rng.below(3), "")
@@ -75,7 +75,7 @@ fn with_endings(edit rng: Rng, lines: [Text], endings: [Text]) -> Text {
 }
 
 test "CR, LF and CR LF each end one line, in any mixture" {
-  var rng = random.new(each(0..300)), lines = draw_book(edit rng)
+  var rng = random.new(each(0..300)), lines = random_book(edit rng)
   expect parse(with_endings(edit rng, lines, line_endings)) == parse(lines.join("\n"))
 
   at = rng.between(0, lines.size)
@@ -92,7 +92,7 @@ test "if a book opens, every match line in it is on record, whatever its line en
   var rng = random.new(1), opened = 0
   endings = line_endings + other_breaks.char_list().map(c => "{c}")
   for _ in 0..5000 {
-    lines = draw_book(edit rng)
+    lines = random_book(edit rng)
     book = parse(with_endings(edit rng, lines, rng.sample(endings, 2))) catch _ { continue }
     expect book.reports.map(report => "match {report.summary()}")
       == lines.filter(line => line.starts_with("match"))
@@ -148,39 +148,39 @@ test "a friend who took the name of a child in the fixture doesn't spoil the boo
 const first_words = "v v V Ada ada Sam Somebody match friend fixture without vs. zoe\u{308} 小明"
 const later_words = "v 47 - 1-0 3: – Sam vs and , \u{feff} \u{301} \" \\ #"
 
-fn draw_word(edit rng: Rng, words: Str) -> Text {
+fn random_word(edit rng: Rng, words: Str) -> Text {
   rng.choice(words.words().list()) else panic("there are words")
 }
 
-fn draw_name(edit rng: Rng) -> Text {
-  first = draw_word(edit rng, first_words)
-  [first, List.filled_by(rng.below(3), _ => draw_word(edit rng, later_words)).join(" ")].join(" ")
+fn random_name(edit rng: Rng) -> Text {
+  first = random_word(edit rng, first_words)
+  [first, List.filled_by(rng.below(3), _ => random_word(edit rng, later_words)).join(" ")].join(" ")
     .trim()
 }
 
-fn draw_side(edit rng: Rng) -> Text {
-  listed = List.filled_by(rng.between(1, 2), _ => draw_name(edit rng)).join(",")
+fn random_side(edit rng: Rng) -> Text {
+  listed = List.filled_by(rng.between(1, 2), _ => random_name(edit rng)).join(",")
   if rng.chance(0.7) { ",{listed}," } else { listed }
 }
 
-fn draw_lines(edit rng: Rng, now: Book) -> List<Text> {
+fn random_lines(edit rng: Rng, now: Book) -> List<Text> {
   children = now.reports.flat_map(report => report.players())
   match rng.below(14) {
-    0 => ["name {draw_name(edit rng)}"]
-    1 => [draw_word(edit rng, "undo clear cancel")]
+    0 => ["name {random_name(edit rng)}"]
+    1 => [random_word(edit rng, "undo clear cancel")]
     2 => ["remove 1"]
     3 | 4 => ["draft"] + rng.sample(children, children.size).map(name => "pick {name}")
     5 => ["score 2-1"]
     6 => ["score 2-1 without {rng.choice(children) else "Ada"},"]
-    7 | 8 => ["rename {rng.choice(children) else "Ada"}, {draw_name(edit rng)}"]
-    else => ["match {draw_side(edit rng)} 1-0 {draw_side(edit rng)}"]
+    7 | 8 => ["rename {rng.choice(children) else "Ada"}, {random_name(edit rng)}"]
+    else => ["match {random_side(edit rng)} 1-0 {random_side(edit rng)}"]
   }
 }
 
 test "whatever is typed, and whatever the names, the book reads back the same" {
   var rng = random.new(each(0..150)), conversation = session_after([])
   for _ in 0..17 {
-    for line in draw_lines(edit rng, conversation.book()) {
+    for line in random_lines(edit rng, conversation.book()) {
       _ = conversation.respond(line)
       expect parse(conversation.book().text()) == conversation.book()
     }
@@ -190,7 +190,8 @@ test "whatever is typed, and whatever the names, the book reads back the same" {
 test "any hand-written book that opens reads back the same, and so does its scored fixture" {
   var rng = random.new(1), opened = 0
   for _ in 0..5000 {
-    text = "friend {draw_name(edit rng)}\nfixture {draw_side(edit rng)} vs {draw_side(edit rng)}"
+    text =
+      "friend {random_name(edit rng)}\nfixture {random_side(edit rng)} vs {random_side(edit rng)}"
     var book = parse(text) catch _ { continue }
     expect parse(book.text()) == book
     report = (book.fixture else panic("it has one")).scored("1-0", [])

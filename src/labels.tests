@@ -97,7 +97,7 @@ test "Christopher-John stays beside a track of 26 lines in 80 columns" {
 }
 
 // Some have wide letters, and some end with a full stop of their own.
-fn draw_name(edit rng: random.Rng, initial: Str, width: Int) -> Text {
+fn random_name(edit rng: random.Rng, initial: Str, width: Int) -> Text {
   ending = ["", ".", "..", "小明", "e\u{301}"][rng.below(5)]
   unicode.pad_end(initial, width - unicode.display_width(ending)).replace(" ", "x") + ending
 }
@@ -135,7 +135,7 @@ test "a name that fits stays beside the track, and loses only a mark that follow
   var rng = random.new(each(0..40))
   room = each(16, 17, 24)
   cast = ["A", "B", "C", "A2", "F"].map(initial => {
-    draw_name(edit rng, initial, room - max(rng.between(-2, 2), 0))
+    random_name(edit rng, initial, room - max(rng.between(-2, 2), 0))
   })
 
   in_full = written_with(cast, 200)
@@ -157,6 +157,6 @@ test "a name that is too wide keeps all of itself in a footnote, even its own fu
   var rng = random.new(each(0..20))
   var cast: List<Text> = ["Ada", "Ben", "Cy", "Dev", "Friend"]
   at = each(0..5)
-  cast[at] = draw_name(edit rng, cast[at], 17)
+  cast[at] = random_name(edit rng, cast[at], 17)
   expect written_with(cast, 16) == written_with(cast, 200)
 }

@@ -6,7 +6,7 @@ import ./league { Player, Side }
 import ./network { Network }
 import ./ratings { Tenths, as_goals }
 
-pub const key = "Follow a line downward. At ┼ go straight on. The dotted line ┆ is imaginary."
+pub const legend = "Follow a line downward. At ┼ go straight on. The dotted line ┆ is imaginary."
 
 const stations: List<Text> = [
   "Bike Sheds",
@@ -137,7 +137,7 @@ fn explain_upset(network: Network, at: Int) -> List<Label> {
   underdogs = outcome.upset_by() else return []
   alone = outcome.predicted * underdogs.sign
   who = if outcome.real == 0 { "underdogs" } else { "winners" }
-  upset = Label { text: "UPSET: {who} should have {verdict(alone)}.", ink: :bold }
+  upset = Label { text: "UPSET: {who} should have {describe_margin(alone)}.", ink: :bold }
   if network.side_in(at, :friend) is none {
     return [
       upset,
@@ -145,11 +145,11 @@ fn explain_upset(network: Network, at: Int) -> List<Label> {
     ]
   }
 
-  helped = verdict(alone + network.rating(:friend))
+  helped = describe_margin(alone + network.rating(:friend))
   [upset, Label { text: "With {network.friend_name}, they'd have {helped}.", ink: :line(:friend) }]
 }
 
-fn verdict(margin: Tenths) -> Text {
+fn describe_margin(margin: Tenths) -> Text {
   if margin == 0 { return "drawn" }
   "{if margin > 0 { "won" } else { "lost" }} by {as_goals(margin.abs())}"
 }

@@ -67,7 +67,7 @@ test "other refusals come before the one for a missed comma, and a cleared map k
 // There are so few words that names often overlap, as Mary Jane and Jane Zoë do.
 const words: List<Text> = ["Mary", "MARY", "Jane", "Zoë", "zoe\u{308}", "Mar", "Mary-Jane"]
 
-fn draw_name(edit rng: Rng) -> Text {
+fn random_name(edit rng: Rng) -> Text {
   List.filled_by(rng.between(1, 3), _ => words[rng.below(words.size)]).join(" ")
 }
 
@@ -127,7 +127,7 @@ test "in any conversation, run-together names are refused and other new ones are
       0 => _ = conversation.respond("clear")
       1 | 2 => _ = conversation.respond("undo")
       3 | 4 => _ = conversation.respond("remove {rng.between(1, 3)}")
-      else => expect_true_reply(edit conversation, List.filled_by(3, _ => draw_name(edit rng)))
+      else => expect_true_reply(edit conversation, List.filled_by(3, _ => random_name(edit rng)))
     }
   }
 }

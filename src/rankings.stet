@@ -25,7 +25,7 @@ pub fn draw(network: Network, screen: Display) -> List<Text> {
     chart.push("{lines[at + 1]}  {screen.paint(:line(player), stretch)}")
   }
 
-  chart + ["Worth is the goals that a player adds to a side.", verdict(network)]
+  chart + ["Worth is the goals that a player adds to a side.", describe_friend(network)]
 }
 
 fn bar(player: Player, rating: Tenths, best: Tenths) -> Text {
@@ -33,7 +33,7 @@ fn bar(player: Player, rating: Tenths, best: Tenths) -> Text {
   if player == :friend { "┄".repeat(length) + "○" } else { "─".repeat(length) + "●" }
 }
 
-pub fn verdict(network: Network) -> Text {
+pub fn describe_friend(network: Network) -> Text {
   if not network.has_friend() { return "No upsets. No sign of {network.friend_name}." }
   found = network.analysis.friend
   matches = found.sides.size.with_noun("match", "matches")

@@ -163,7 +163,7 @@ fn respell(edit rng: Rng, name: Str) -> Text {
 // The last of the line-ups is the fixture. In each, the first child plays the rest.
 data Term { line_ups: List<List<Text>>, scores: List<Text> }
 
-fn draw_term(edit rng: Rng) -> Term {
+fn random_term(edit rng: Rng) -> Term {
   scores = List.filled_by(rng.between(1, 6), _ => "{rng.below(7)}-{rng.below(7)}")
   line_ups = List.filled_by(scores.size + 1, _ => {
     rng.sample(children, rng.between(2, 4)).map(name => respell(edit rng, name))
@@ -214,7 +214,7 @@ test "any renames give what the right names would have all along, and each can b
   seed: Int,
 ) {
   var rng = random.new(seed), earlier = List<Text>()
-  var term = draw_term(edit rng)
+  var term = random_term(edit rng)
   var conversation = session_from_book(term.text())
   for _ in 0..8 {
     wrong = respell(edit rng, children[rng.below(children.size)])

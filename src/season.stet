@@ -19,9 +19,9 @@ const friend_ability = 8.0
 
 data Pupil { name: Text, ability: F64 }
 
-data Fixture { home: List<Pupil>, away: List<Pupil> }
+data Teams { home: List<Pupil>, away: List<Pupil> }
 
-fn Fixture.advantage(self) -> F64 {
+fn Teams.advantage(self) -> F64 {
   @home.sum(pupil => pupil.ability) - @away.sum(pupil => pupil.ability)
 }
 
@@ -29,8 +29,8 @@ fn Fixture.advantage(self) -> F64 {
 // themselves. The tool mustn't be told otherwise, so such a season is thrown away for the next.
 pub fn make_up(seed: Int, friend_name: Str) -> Season {
   var rng = random.new(seed)
-  var season = draw(edit rng, friend_name)
-  while not season.is_giant_killing_explained() { season = draw(edit rng, friend_name) }
+  var season = make_up_once(edit rng, friend_name)
+  while not season.is_giant_killing_explained() { season = make_up_once(edit rng, friend_name) }
   season
 }
 
@@ -45,10 +45,10 @@ fn Season.is_giant_killing_explained(self) -> Bool {
 
 // A season as it comes, whatever the tool would make of it. A child who would have the friend's
 // name gets another, and the season is otherwise the same.
-pub fn draw(edit rng: Rng, friend_name: Str) -> Season {
-  drawn = rng.sample(register.words().list(), abilities.size)
-  spare = register.words().first_where(name => not drawn.has(name)) else panic("a name is left")
-  chosen = drawn.map(name => if names.are_same(name, friend_name) { spare } else { name })
+pub fn make_up_once(edit rng: Rng, friend_name: Str) -> Season {
+  sampled = rng.sample(register.words().list(), abilities.size)
+  spare = register.words().first_where(name => not sampled.has(name)) else panic("a name is left")
+  chosen = sampled.map(name => if names.are_same(name, friend_name) { spare } else { name })
   pupils = List.filled_by(abilities.size, at => Pupil { name: chosen[at], ability: abilities[at] })
 
   // The friend stays away for the first few days, and saves the best for the last visit.
@@ -73,28 +73,28 @@ pub fn draw(edit rng: Rng, friend_name: Str) -> Season {
 }
 
 // A few children may be kept in, and the rest split as evenly as they can.
-fn pick_sides(edit rng: Rng, pupils: [Pupil]) -> Fixture {
+fn pick_sides(edit rng: Rng, pupils: [Pupil]) -> Teams {
   count = rng.between(pupils.size - 3, pupils.size)
   playing = rng.sample(pupils, count)
-  Fixture { home: playing[..count / 2], away: playing[count / 2..] }
+  Teams { home: playing[..count / 2], away: playing[count / 2..] }
 }
 
 fn ordinary_match(edit rng: Rng, pupils: [Pupil]) -> (Report, Side?) {
-  fixture = pick_sides(edit rng, pupils)
-  (play(edit rng, fixture, fixture.advantage()), none)
+  teams = pick_sides(edit rng, pupils)
+  (play(edit rng, teams, teams.advantage()), none)
 }
 
 // The friend joins a side that is plainly outmatched.
 fn upset(edit rng: Rng, pupils: [Pupil]) -> (Report, Side?) {
-  var fixture = pick_sides(edit rng, pupils)
-  while fixture.advantage().abs() < 3.0 { fixture = pick_sides(edit rng, pupils) }
-  side: Side = if fixture.advantage() < 0.0 { :home } else { :away }
-  (play(edit rng, fixture, fixture.advantage() + F64(side.sign) * friend_ability), side)
+  var teams = pick_sides(edit rng, pupils)
+  while teams.advantage().abs() < 3.0 { teams = pick_sides(edit rng, pupils) }
+  side: Side = if teams.advantage() < 0.0 { :home } else { :away }
+  (play(edit rng, teams, teams.advantage() + F64(side.sign) * friend_ability), side)
 }
 
 // The three smallest beat everyone.
 fn giant_killing(edit rng: Rng, pupils: [Pupil]) -> (Report, Side?) {
-  (play(edit rng, Fixture { home: pupils[..3], away: pupils[3..] }, 1.5), :home)
+  (play(edit rng, Teams { home: pupils[..3], away: pupils[3..] }, 1.5), :home)
 }
 
 // Makes up the home and away goals. Luck is worth less than a goal either way.
@@ -105,13 +105,13 @@ pub fn score(edit rng: Rng, advantage: F64) -> (Int, Int) {
   (loser_goals + max(margin, 0), loser_goals + max(-margin, 0))
 }
 
-fn play(edit rng: Rng, fixture: Fixture, advantage: F64) -> Report {
+fn play(edit rng: Rng, teams: Teams, advantage: F64) -> Report {
   (home_goals, away_goals) = score(edit rng, advantage)
   Report {
-    home: names_of(fixture.home),
+    home: names_of(teams.home),
     home_goals: Goals(home_goals),
     away_goals: Goals(away_goals),
-    away: names_of(fixture.away),
+    away: names_of(teams.away),
   }
 }
 

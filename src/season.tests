@@ -13,14 +13,14 @@ test "in every season, the three smallest beat everyone" (seed: Int) {
   }
 }
 
-test "a number keeps the first season that it draws, unless that has to be thrown away" {
+test "a number keeps the first season that it makes up, unless that has to be thrown away" {
   set_time_limit(120s)
-  redrawn = List.filled_by(1000, at => at + 1).filter(number => {
+  remade = List.filled_by(1000, at => at + 1).filter(number => {
     var rng = random.new(number)
-    make_up(number, "Somebody") != draw(edit rng, "Somebody")
+    make_up(number, "Somebody") != make_up_once(edit rng, "Somebody")
   })
 
-  expect redrawn.size == 30 and redrawn[..4] == [34, 36, 63, 71]
+  expect remade.size == 30 and remade[..4] == [34, 36, 63, 71]
   expect make_up(7, "Somebody").reports[12].summary()
     == "Femi, Mo, Priya 3-1 Ada, Dev, Gus, Ivo, Rafa, Sol"
 }

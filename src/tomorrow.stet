@@ -36,8 +36,9 @@ pub fn Tomorrow.briefing(self, network: Network, screen: Display) -> List<Text> 
   var reply = @draw_latest(network, screen)
   if @draft.waiting.has(:friend) {
     average = as_goals(captain.average_worth_of_friend(network))
-    warning = "{rankings.verdict(network)} That averages {average} a day, and the captain may "
-      + "believe it too. How early do you dare?"
+    warning =
+      "{rankings.describe_friend(network)} That averages {average} a day, and the captain may "
+        + "believe it too. How early do you dare?"
     reply.append(display.wrap(warning, screen.columns))
   }
 
@@ -175,7 +176,7 @@ fn Tomorrow.kick_off(self, network: Network, screen: Display) -> List<Text> {
   }
 
   (yours, theirs) = season.score(edit rng, F64(margin) / F64(ratings.one_goal))
-  verdict = if yours > theirs {
+  ending = if yours > theirs {
     "You win."
   } else if yours < theirs {
     "You lose."
@@ -183,5 +184,5 @@ fn Tomorrow.kick_off(self, network: Network, screen: Display) -> List<Text> {
     "A draw."
   }
 
-  reply + [screen.paint(:bold, "You {yours}-{theirs} Captain. {verdict}")]
+  reply + [screen.paint(:bold, "You {yours}-{theirs} Captain. {ending}")]
 }

@@ -7,7 +7,7 @@ fn Session.draw_map(self) -> List<Text> {
   network = @network()
   plan = if @picking is some(game) { game.plan(network, 0) } else { maps.whole_season(network) }
   var reply = diagram.draw(plan, @screen)
-  reply.extend(["", maps.key, rankings.verdict(network)])
+  reply.extend(["", maps.legend, rankings.describe_friend(network)])
   if network.has_friend() and @book().friend_name == unnamed {
     reply.push("Who is it? Name them, like this: name Mr Nobody")
   }
