@@ -41,38 +41,22 @@ pub spec fn explains_lone_giant_killing(found: Analysis, played: League) -> Bool
   }
 }
 
-// The squared error that an appearance has to remove to be believed. Without this, the search
-// would bend the ratings to turn ordinary luck into upsets.
-const cost_of_appearance = F64(friend.least_upset * friend.least_upset)
-
-// These bound the search's effort, and not what it can be given.
-const guesses = 100
-const rounds_per_guess = 30
-
-// A few upsets can cover for each other, so doubting one match at a time doesn't find them. This
-// makes many guesses at which matches to doubt, and keeps the best explanation. The guesses come
-// from a fixed seed, so the same matches always get the same answer.
+// A season that is just one giant-killing has a rule of its own. Any other is searched.
 pub fn analyze(played: League) -> Analysis {
   claim is_about(result, played)
   claim explains_lone_giant_killing(result, played)
 
   if played.matches is [game] and is_giant_killing(game) { return credit_to_friend(played) }
-
-  are_usual = List.filled_by(played.matches.size, at => rematches.went_as_usual(played, at))
-  var rng = random.new(0)
-  var best = settle(played, List.filled(played.matches.size, false))
-  for _ in 0..guesses {
-    candidate = settle(played, played.matches.map(_ => rng.chance(0.5)))
-    if candidate.cost(played, are_usual) < best.cost(played, are_usual) { best = candidate }
-  }
-
-  finish(played, best)
+  search(played)
 }
 
-// Whether a side that was two or more children short won or drew.
 fn is_giant_killing(game: Match) -> Bool {
-  extra = game.home.players.size - game.away.players.size
-  extra.abs() >= 2 and extra.sign() != game.margin().sign()
+  Side.all.any(side => {
+    (team, rivals) = (game.team(side), game.team(side.other()))
+    is_two_short = rivals.players.size - team.players.size >= 2
+    won_or_drew = team.goals >= rivals.goals
+    is_two_short and won_or_drew
+  })
 }
 
 // The search would excuse a lone giant-killing by rating its winners as stars, on no other
@@ -81,7 +65,10 @@ fn credit_to_friend(played: League) -> Analysis {
   proved require played.matches.size == 1
   claim is_about(result, played) and explains_lone_giant_killing(result, played)
 
-  found = explain_by(played, List.filled(played.children.size, ratings.newcomer), [none])
+  // The match is left out of what the children earned, so that `ratings_after` doesn't rate them on
+  // it either.
+  earned: List<Tenths?> = [none]
+  found = find_friend(played, List.filled(played.children.size, ratings.newcomer), earned)
 
   // Each side is worth its head count, so the short one should have lost by its shortfall.
   spec game = played.matches[0]
@@ -91,14 +78,71 @@ fn credit_to_friend(played: League) -> Analysis {
   found
 }
 
-// Rates the children on these margins, and then finds the friend that suits those ratings.
-fn explain(played: League, take earned: List<Tenths?>) -> Analysis {
+// These bound the search's effort, and not what it can be given.
+const guesses = 100
+const rounds_per_guess = 30
+
+// A few upsets can cover for each other, so doubting one match at a time doesn't find them. This
+// makes many guesses at which matches to doubt, and keeps the best explanation. The guesses come
+// from a fixed seed, so the same matches always get the same answer.
+fn search(played: League) -> Analysis {
   claim is_about(result, played)
 
-  explain_by(played, ratings.fit(played.children.size, played.matches, earned), earned)
+  are_usual = List.filled_by(played.matches.size, at => rematches.went_as_usual(played, at))
+  var rng = random.new(0)
+  var best = try_guess(played, List.filled(played.matches.size, false))
+  for _ in 0..guesses {
+    candidate = try_guess(played, played.matches.map(_ => rng.chance(0.5)))
+    if candidate.cost(played, are_usual) < best.cost(played, are_usual) { best = candidate }
+  }
+
+  refine_until_repeat(played, best)
 }
 
-fn explain_by(played: League, take rated: List<Tenths>, take earned: List<Tenths?>) -> Analysis {
+// Rates the children without the doubted matches. Then it rates them on every match, less the
+// friend's goals, until nothing changes or the guess has had its rounds.
+fn try_guess(played: League, doubts: [Bool]) -> Analysis {
+  claim is_about(result, played)
+
+  trusted = List.filled_by(doubts.size, at => if doubts[at] {
+    none
+  } else {
+    some(ratings.real_margin(played.matches[at]))
+  })
+
+  var current = rate_and_find_friend(played, trusted)
+  for _ in 0..rounds_per_guess {
+    earned = current.margins_less_friend()
+    if earned == current.earned { break }
+    current = rate_and_find_friend(played, earned)
+  }
+
+  current
+}
+
+// Huge scores need more rounds than a guess gets, so the best guess carries on until an answer
+// repeats. Waiting for nothing to change could take forever: ratings are rounded to tenths, and
+// that can leave two strengths that each lead to the other.
+fn refine_until_repeat(played: League, take best: Analysis) -> Analysis {
+  claim is_about(result, played)
+
+  var current = best, seen = Set<Friend>()
+  while seen.add(current.friend) {
+    current = rate_and_find_friend(played, current.margins_less_friend())
+  }
+
+  current
+}
+
+// One round of the search: rates the children on these margins, and then finds the friend.
+fn rate_and_find_friend(played: League, take earned: List<Tenths?>) -> Analysis {
+  claim is_about(result, played)
+
+  find_friend(played, ratings.fit(played.children.size, played.matches, earned), earned)
+}
+
+// Finds the friend that suits these ratings, which it doesn't change.
+fn find_friend(played: League, take rated: List<Tenths>, take earned: List<Tenths?>) -> Analysis {
   claim is_about(result, played) and result.ratings == rated
 
   outcomes = played.matches.map(game => Outcome {
@@ -109,41 +153,13 @@ fn explain_by(played: League, take rated: List<Tenths>, take earned: List<Tenths
   Analysis { earned, ratings: rated, friend: friend.find(outcomes), outcomes }
 }
 
-// Rates the children without the doubted matches. Then it rates them on every match, less the
-// friend's goals, until nothing changes or the guess has had its rounds.
-fn settle(played: League, doubts: [Bool]) -> Analysis {
-  claim is_about(result, played)
-
-  trusted = List.filled_by(doubts.size, at => if doubts[at] {
-    none
-  } else {
-    some(ratings.real_margin(played.matches[at]))
-  })
-
-  var current = explain(played, trusted)
-  for _ in 0..rounds_per_guess {
-    earned = current.margins_less_friend()
-    if earned == current.earned { break }
-    current = explain(played, earned)
-  }
-
-  current
-}
-
-// Huge scores need more rounds than a guess gets, so the best guess carries on until an answer
-// repeats. Waiting for nothing to change could take forever: ratings are rounded to tenths, and
-// that can leave two strengths that each lead to the other.
-fn finish(played: League, take best: Analysis) -> Analysis {
-  claim is_about(result, played)
-
-  var current = best, seen = Set<Friend>()
-  while seen.add(current.friend) { current = explain(played, current.margins_less_friend()) }
-  current
-}
-
 fn Analysis.margins_less_friend(self) -> List<Tenths?> {
   List.filled_by(@outcomes.size, at => some(@outcomes[at].real - @friend.effect(at)))
 }
+
+// The squared error that an appearance has to remove to be believed. Without this, the search
+// would bend the ratings to turn ordinary luck into upsets.
+const cost_of_appearance = F64(friend.least_upset * friend.least_upset)
 
 // What the ratings minimize, plus the cost of believing in each appearance.
 fn Analysis.cost(self, played: League, are_usual: [Bool]) -> F64 {
@@ -161,11 +177,15 @@ fn Analysis.cost(self, played: League, are_usual: [Bool]) -> F64 {
 // the likelier upset, whichever was bigger. So it costs extra to put the usual result down to the
 // friend, unless that side was outnumbered.
 fn Analysis.cost_of_usual_results(self, played: League, are_usual: [Bool]) -> F64 {
+  // An appearance that fits its match exactly removes the strength squared from the error. Charging
+  // half of that tips a close choice, without taking away all that the appearance is worth.
+  // The half is a judgment, and isn't derived from anything.
+  charge = F64(@friend.strength).powi(2) / 2.0
   var total = 0.0
   for at, game in played.matches {
     side = @friend.sides[at] else continue
     is_outnumbered = game.team(side).players.size < game.team(side.other()).players.size
-    if are_usual[at] and not is_outnumbered { total += F64(@friend.strength).powi(2) / 2.0 }
+    if are_usual[at] and not is_outnumbered { total += charge }
   }
 
   total
