@@ -2,29 +2,17 @@
 import unicode
 import ./display { Display, Ink }
 import ./grid { Cell, Grid, Move }
+import ./labels { Label }
 import ./layout { Sides }
 import ./league { Player }
 
-// A name can end with a full stop of its own, so a label has to say if it adds one after a name.
-pub data Label { text: Text, ink: Ink = :plain, adds_full_stop: Bool = false }
-
-// A name that fills its row does without the comma or full stop that would follow it.
-fn Label.wrap(self, room: Int) -> List<Label> {
-  rows = display.wrap(@text, room)
-  List.filled_by(rows.size, at => {
-    mark = if @adds_full_stop and at == rows.size - 1 { "." } else { "," }
-    is_too_wide = unicode.display_width(rows[at]) > room
-    Label { text: if is_too_wide { rows[at].trim_suffix(mark) } else { rows[at] }, ink: @ink }
-  })
-}
-
-// The badge stands for the line inside an interchange.
-pub data Line { player: Player, badge: Char, name: Text }
+// The badge stands for the line inside an interchange, and the label is written where it starts.
+pub data Line { player: Player, badge: Char, label: Label }
 
 pub data Stop { sides: Sides, caption: List<Label> }
 
 // Lines end in the order of `endings`, and any that aren't there run off the bottom.
-pub data Plan { lines: List<Line>, stops: List<Stop>, endings: List<(Player, Text)> = [] }
+pub data Plan { lines: List<Line>, stops: List<Stop>, endings: List<(Player, Label)> = [] }
 
 // A margin narrower than this gets footnote numbers in place of captions.
 const narrowest_caption = 16
@@ -84,7 +72,7 @@ fn lay_out(plan: Plan, screen: Display) -> Sheet {
   // Lines start where the first stop wants them, from left to right, so none cross on the way.
   for column, lane in layout.arrange(sheet.track.lanes(), players, plan.stops[0].sides) {
     line = plan.lines.first_where(line => lane == line.player) else continue
-    sheet.add_terminus(Move { line: line.player, from: width, to: column }, line.name)
+    sheet.add_terminus(Move { line: line.player, from: width, to: column }, line.label)
   }
 
   for stop in plan.stops {
@@ -92,9 +80,9 @@ fn lay_out(plan: Plan, screen: Display) -> Sheet {
     sheet.add_interchange(stop)
   }
 
-  for (line, text) in plan.endings {
+  for (line, label) in plan.endings {
     from = sheet.track.lanes().find(line) else panic("a line ends only once")
-    sheet.add_terminus(Move { line, from, to: width }, text)
+    sheet.add_terminus(Move { line, from, to: width }, label)
   }
 
   sheet.pass_captions()
@@ -116,27 +104,31 @@ fn Sheet.start_row(edit self, caption: [Label]) {
   @pass_captions()
   @margin_end = @track.rows.size
   @track.add_row()
-  for label in @fit_to_margin(caption) {
+  rows = @wrap_in_margin(caption) else [@add_footnote(caption)]
+  for label in rows {
     @margin[@margin_end] = label
     @margin_end += 1
   }
 }
 
-// A caption mustn't be left for the terminal to wrap, since that would cut every line.
-fn Sheet.fit_to_margin(edit self, caption: [Label]) -> List<Label> {
+// Returns none if the caption doesn't fit. It mustn't be left for the terminal to wrap, since that
+// would cut every line.
+fn Sheet.wrap_in_margin(self, caption: [Label]) -> List<Label>? {
   room = @screen.columns - track_columns(@width) - 1
+  if room < narrowest_caption { return none }
   wrapped = caption.flat_map(label => label.wrap(room))
-  if room >= narrowest_caption and wrapped.all(label => unicode.display_width(label.text) <= room) {
-    return wrapped
-  }
-
-  marker = "[{@footnotes.size + 1}]"
-  @footnotes.push("{marker} {caption.map(label => label.text).join(" · ")}")
-  [Label { text: marker }]
+  if wrapped.all(label => unicode.display_width(label.text) <= room) { wrapped } else { none }
 }
 
-fn Sheet.add_terminus(edit self, move: Move, text: Str) {
-  @start_row([Label { text, ink: :line(move.line) }])
+// Puts the caption under the map, and returns the marker that stands for it in the margin.
+fn Sheet.add_footnote(edit self, caption: [Label]) -> Label {
+  marker = "[{@footnotes.size + 1}]"
+  @footnotes.push("{marker} {caption.map(label => label.text).join(" · ")}")
+  Label(marker)
+}
+
+fn Sheet.add_terminus(edit self, move: Move, label: Label) {
+  @start_row([label])
   if not @track.try_move(move) { panic("the row is clear") }
 }
 

@@ -1,6 +1,7 @@
 // What the season's map says: its lines, its stations and their captions.
 import unicode
-import ./diagram { Label, Line, Plan, Stop }
+import ./diagram { Line, Plan, Stop }
+import ./labels { Label }
 import ./layout { Sides }
 import ./league { Player, Side }
 import ./network { Network }
@@ -57,12 +58,10 @@ pub fn whole_season(network: Network) -> Plan {
   }
 }
 
-pub fn endings(network: Network, shown: [Player]) -> List<(Player, Text)> {
+pub fn endings(network: Network, shown: [Player]) -> List<(Player, Label)> {
   network.ranked().filter(player => shown.has(player)).map(player => {
-    (
-      player,
-      "{network.rank(player)}. {network.name(player)}, worth {as_goals(network.rating(player))}",
-    )
+    worth = "worth {as_goals(network.rating(player))}"
+    (player, labels.list("{network.rank(player)}. ", [network.name(player), worth], :line(player)))
   })
 }
 
@@ -73,11 +72,14 @@ pub fn lines(network: Network, shown: [Player]) -> List<Line> {
   shown.map(player => {
     badge = if player is :child(child) { letters[child] } else { '?' }
     name = network.name(player)
-    Line { player, badge, name: if needs_badge(name, badge) { "{name} ({badge})" } else { name } }
+    text = if needs_badge(name, badge) { "{name} ({badge})" } else { name }
+    Line { player, badge, label: Label(text, :line(player)) }
   })
 }
 
-// A reader takes a name's initial for its badge, unless the name ends as "Sam (B)" does.
+// A reader takes a name's initial for its badge, unless the name ends as "Sam (B)" does. This
+// goes by graphemes, since an accent can be typed as a Char of its own. An E with such an accent
+// has the badge E, but reads as É.
 fn needs_badge(name: Str, badge: Char) -> Bool {
   capitals = unicode.upper(name)
   unicode.first_graphemes(capitals, 1) != "{badge}"
@@ -122,11 +124,11 @@ pub fn stop(network: Network, at: Int, shown: [Player]) -> Stop {
     away: shown.filter(player => network.side_in(at, player) == :away),
   )
 
-  var caption: List<Label> = [Label { text: station(at), ink: :bold }]
+  var caption: List<Label> = [Label(station(at), :bold)]
   for side in Side.all {
     team = network.league.matches[at].team(side)
     children = team.players.map(child => network.name(:child(child)))
-    caption.push(Label { text: "{team.goals}  {children.join(", ")}" })
+    caption.push(labels.list("{team.goals}  ", children))
   }
 
   Stop { sides, caption: caption + explain_upset(network, at) }
@@ -137,16 +139,13 @@ fn explain_upset(network: Network, at: Int) -> List<Label> {
   underdogs = outcome.upset_by() else return []
   alone = outcome.predicted * underdogs.sign
   who = if outcome.real == 0 { "underdogs" } else { "winners" }
-  upset = Label { text: "UPSET: {who} should have {describe_margin(alone)}.", ink: :bold }
+  upset = labels.sentence(["UPSET: {who} should have {describe_margin(alone)}"], :bold)
   if network.side_in(at, :friend) is none {
-    return [
-      upset,
-      Label { text: "Too small a job for {network.friend_name}.", adds_full_stop: true },
-    ]
+    return [upset, labels.sentence(["Too small a job for {network.friend_name}"])]
   }
 
   helped = describe_margin(alone + network.rating(:friend))
-  [upset, Label { text: "With {network.friend_name}, they'd have {helped}.", ink: :line(:friend) }]
+  [upset, labels.sentence(["With {network.friend_name}", "they'd have {helped}"], :line(:friend))]
 }
 
 fn describe_margin(margin: Tenths) -> Text {

@@ -1,10 +1,11 @@
 // Tomorrow's match: picking sides against the captain, with a map for each pick, and then playing.
 import random
 import ./captain { Captain }
-import ./diagram { Label, Plan, Stop }
+import ./diagram { Plan, Stop }
 import ./display { Display }
 import ./draft { Draft }
 import ./fixtures { Fixture }
+import ./labels { Label }
 import ./layout { Sides }
 import ./league { Player }
 import ./maps
@@ -130,22 +131,25 @@ pub fn Tomorrow.plan(self, network: Network, first_match: Int) -> Plan {
 
 fn Tomorrow.caption(self, network: Network) -> List<Label> {
   margin = @children_margin(network)
-  var labels: List<Label> = [
-    Label { text: "Tomorrow", ink: :bold },
-    Label { text: "You: {roll_call(network, @draft.yours)}" },
-    Label { text: "Captain: {roll_call(network, @draft.theirs)}" },
+  var caption: List<Label> = [
+    Label("Tomorrow", :bold),
+    labels.list("You: ", roll_call(network, @draft.yours)),
+    labels.list("Captain: ", roll_call(network, @draft.theirs)),
   ]
-  if not @draft.yours.is_empty() { labels.push(Label { text: "Forecast: {forecast(margin)}." }) }
-  if @draft.side_of(:friend) is some(side) {
-    helped = forecast(margin + side.sign * network.rating(:friend))
-    labels.push(Label { text: "If {network.friend_name} comes: {helped}.", ink: :line(:friend) })
+  if not @draft.yours.is_empty() {
+    caption.push(labels.sentence(["Forecast: {forecast(margin)}"]))
   }
 
-  labels
+  if @draft.side_of(:friend) is some(side) {
+    helped = forecast(margin + side.sign * network.rating(:friend))
+    caption.push(labels.sentence(["If {network.friend_name} comes: {helped}"], :line(:friend)))
+  }
+
+  caption
 }
 
-fn roll_call(network: Network, side: [Player]) -> Text {
-  if side.is_empty() { "-" } else { side.map(player => network.name(player)).join(", ") }
+fn roll_call(network: Network, side: [Player]) -> List<Text> {
+  if side.is_empty() { ["-"] } else { side.map(player => network.name(player)) }
 }
 
 fn forecast(margin: Tenths) -> Text {
