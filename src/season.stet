@@ -2,6 +2,7 @@
 import random { Rng }
 import ./analysis
 import ./league { League, Side }
+import ./luck
 import ./names
 import ./reports { Goals, Report }
 
@@ -97,16 +98,8 @@ fn giant_killing(edit rng: Rng, pupils: [Pupil]) -> (Report, Side?) {
   (play(edit rng, Teams { home: pupils[..3], away: pupils[3..] }, 1.5), :home)
 }
 
-// Makes up the home and away goals. Luck is worth less than a goal either way.
-pub fn score(edit rng: Rng, advantage: F64) -> (Int, Int) {
-  luck = 1.8 * (rng.float() - 0.5)
-  margin = (advantage + luck).round().to_int() else panic("an advantage is finite")
-  loser_goals = rng.between(0, 3)
-  (loser_goals + max(margin, 0), loser_goals + max(-margin, 0))
-}
-
 fn play(edit rng: Rng, teams: Teams, advantage: F64) -> Report {
-  (home_goals, away_goals) = score(edit rng, advantage)
+  (home_goals, away_goals) = luck.imagine_score(edit rng, advantage)
   Report {
     home: names_of(teams.home),
     home_goals: Goals(home_goals),

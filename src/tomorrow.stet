@@ -8,11 +8,11 @@ import ./fixtures { Fixture }
 import ./labels { Label }
 import ./layout { Sides }
 import ./league { Player }
+import ./luck
 import ./maps
 import ./network { Network, has_played }
-import ./ratings { Tenths, as_goals }
-import ./season
 import ./rankings
+import ./ratings { Tenths, as_goals }
 
 pub type Tomorrow { pub readonly draft: Draft, captain: Captain, match_seed: Int }
 
@@ -48,6 +48,8 @@ pub fn Tomorrow.briefing(self, network: Network, screen: Display) -> List<Text> 
 
 // Makes your pick and the captain's answer. If that leaves nobody, the match is played.
 pub fn Tomorrow.pick(edit self, network: Network, yours: Player, screen: Display) -> List<Text> {
+  // The first is tested as it runs, so it stops a test that picks out of turn, and the compiler can
+  // use it to drop guards. The second makes the program's own callers prove that they never do.
   require @draft.turn() == :home
   proved require @draft.turn() == :home
 
@@ -71,15 +73,13 @@ pub fn Tomorrow.pick(edit self, network: Network, yours: Player, screen: Display
 
 // The children on each side, in the order picked. There's no match to play if a side has none.
 pub fn Tomorrow.fixture(self, network: Network) -> Fixture? {
-  home = visible_names(network, @draft.yours)
-  away = visible_names(network, @draft.theirs)
+  home = children_in(@draft.yours).map(child => network.name(child))
+  away = children_in(@draft.theirs).map(child => network.name(child))
   if home.is_empty() or away.is_empty() { return none }
   Fixture { home, away }
 }
 
-fn visible_names(network: Network, side: [Player]) -> List<Text> {
-  side.filter(player => player != :friend).map(player => network.name(player))
-}
+fn children_in(side: [Player]) -> List<Player> { side.filter(player => player != :friend) }
 
 fn Tomorrow.prompt(self, network: Network, screen: Display) -> List<Text> {
   var offers: List<Text> = ["Waiting:"]
@@ -157,12 +157,9 @@ fn forecast(margin: Tenths) -> Text {
   "{if margin > 0 { "you" } else { "the captain" }} by {as_goals(margin.abs())}"
 }
 
-fn visible_worth(network: Network, side: [Player]) -> Tenths {
-  side.filter(player => player != :friend).sum(player => network.rating(player))
-}
-
 fn Tomorrow.children_margin(self, network: Network) -> Tenths {
-  visible_worth(network, @draft.yours) - visible_worth(network, @draft.theirs)
+  children_in(@draft.yours).sum(child => network.rating(child))
+    - children_in(@draft.theirs).sum(child => network.rating(child))
 }
 
 // The friend is as likely to turn up tomorrow as on any day of the season.
@@ -179,7 +176,7 @@ fn Tomorrow.kick_off(self, network: Network, screen: Display) -> List<Text> {
     }
   }
 
-  (yours, theirs) = season.score(edit rng, F64(margin) / F64(ratings.one_goal))
+  (yours, theirs) = luck.imagine_score(edit rng, F64(margin) / F64(ratings.one_goal))
   ending = if yours > theirs {
     "You win."
   } else if yours < theirs {

@@ -1,5 +1,6 @@
 import ./helpers/playground { Place, class_of, free_for_all, network_of }
 import ./helpers/tracer { trace_all }
+import ./season
 
 // Picks the best player left each time, starting with the friend, and returns the last reply.
 fn play_out(network: Network, seed: Int) -> Text {
