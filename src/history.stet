@@ -5,6 +5,8 @@ import ./fixtures { Fixture }
 import ./reports { Report }
 
 pub type History { pub readonly book: Book, changes: List<Change> = [] }
+  // The book can't change without the count showing it.
+  claim every method { identical(self, old self) or @changes.size != old @changes.size }
 
 // Each change holds what it overwrote. A whole book is kept only where it has to be, since keeping
 // one for every match would slow a long season. It's shared, since BookFile copies the session for
@@ -59,6 +61,8 @@ pub fn History.rewrite(edit self, take rewritten: Book) {
 
 // Takes back the latest change, or returns none if there isn't one.
 pub fn History.undo(edit self) -> Undone? {
+  claim if result is none { identical(self, old self) }
+
   match take try @changes.pop() {
     :added_match => _ = @book.reports.pop()
     :played_fixture(earlier) => {

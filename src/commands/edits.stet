@@ -2,6 +2,9 @@
 part of session
 
 fn Session.make_up_season(edit self, typed: Str?) -> List<Text> {
+  // Drawing the map comes after the change, but it can't be refused, since a season has matches.
+  claim if fails { identical(self, old self) }
+
   @need_no_picking()
   if @has_book and not @book().reports.is_empty() {
     fail Refusal {
