@@ -6,7 +6,9 @@ import ./reports { Report }
 
 pub type History { pub readonly book: Book, changes: List<Change> = [] }
   // The book can't change without the count showing it.
-  claim every method { identical(self, old self) or @changes.size != old @changes.size }
+  claim every method {
+    identical(self, old self) or @changes.size != old @changes.size
+  }
 
 // Each change holds what it overwrote. A whole book is kept only where it has to be, since keeping
 // one for every match would slow a long season. It's shared, since BookFile copies the session for

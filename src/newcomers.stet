@@ -13,7 +13,14 @@ spec fn is_in(name: Str, report: Report) -> Bool {
   any child in report.home + report.away { names.key(child) == names.key(name) }
 }
 
-// The names that aren't known, in the order that they were typed.
+pub fn is_new(name: Str, on_record: [Report]) -> Bool {
+  claim result == not is_known(name, on_record)
+
+  not on_record.any(report => report.has_player(name))
+}
+
+// The names that are new, in the order that they were typed. Every result needs this, so it looks
+// for all of them in one pass, which is quicker than asking `is_new` about each.
 pub fn among(typed: [Text], on_record: [Report]) -> List<Text> {
   claim every name: Text {
     result.has(name) == (typed.has(name) and not is_known(name, on_record))
@@ -32,12 +39,6 @@ pub fn among(typed: [Text], on_record: [Report]) -> List<Text> {
   }
 
   unknown
-}
-
-pub fn is_new(name: Str, on_record: [Report]) -> Bool {
-  claim result == not is_known(name, on_record)
-
-  among([name], on_record).has(name)
 }
 
 // The first of these new names that is just other known children with the commas left out.

@@ -19,7 +19,9 @@ pub fn Problem.message(self) -> Text {
 
 pub fn Report.players(self) -> List<Text> { @home + @away }
 
-pub fn Report.has_player(self, name: Str) -> Bool { names.has(@players(), name) }
+pub fn Report.has_player(self, name: Str) -> Bool {
+  names.has(@home, name) or names.has(@away, name)
+}
 
 pub fn Report.summary(self) -> Text {
   "{@home.join(", ")} {@home_goals}-{@away_goals} {@away.join(", ")}"
