@@ -1,13 +1,16 @@
 # The Invisible Player's Line
 
-Charts playground matches as a transit map, and works out which side an imaginary friend must have
-played on to explain the upsets. Then you pick tomorrow's sides against a computer captain.
+This terminal program charts playground matches as a transit map. When the results make no sense,
+it works out which side an imaginary friend must have played on. Then you pick tomorrow's sides
+against a computer captain, and decide how early you dare take someone nobody can see.
+
+## Draw a map
+Build the program and start it:
 
     stet build
-    tmp/main                   # nothing is saved
-    tmp/main --book term.txt   # the season is kept in term.txt
+    tmp/main
 
-Type `season` for a made-up season, or type your own results:
+Type `season` for a made-up season, or type these results and ask for their map:
 
     Ada, Ben, Cy 0-6 Dev, Eli, Fay
     Ada, Dev, Eli 4-2 Ben, Cy, Fay
@@ -57,106 +60,96 @@ Type `season` for a made-up season, or type your own results:
        ╰───────────────── 6. Cy, worth 0.1
 ```
 
-Follow a line downward, and go straight on at each `┼`. The dotted line is the friend's. Inside an
-interchange a line shows its badge, which the label at its top gives: the last thing in it if that's
-one character in brackets, or else its initial. So `Sam (B) (S)` is Sam (B), shown as S.
+Each child is a line, and the dotted line is the friend. Follow a line downward, and go straight on
+at each `┼`. Each box is a match, in which a line shows its badge. That is its initial, unless its
+label ends with another in brackets.
 
+## Pick tomorrow's sides
+Type `draft`, and then a name whenever it's your turn. You pick first, the captain answers, and the
+map is redrawn after each pick. The friend turns up only as often as in the season, and the captain
+may want the friend too. To go on with the example, type:
+
+    draft
+    Mr Nobody
+    Eli
+    Ada
+    Cy
+
+The program imagines a score, which isn't recorded, and keeps the children's sides as the *fixture*:
+
+    Fixture: Eli, Ada, Cy vs Dev, Fay, Ben
+
+When the match has really been played, type `score 3-1`, with your goals first. If anyone was away,
+type `score 3-1 without Ada, Ben`. That records the match as if you had typed it, and drops the
+fixture. `cancel`, `clear` and `season` drop it too, and a later draft replaces it.
+
+## Commands
 | Type | To |
 |-|-|
 | `Ada, Ben 3-1 Cy, Dev` | record a match. In a line with no commas, each new word is a child |
 | `season` or `season 7` | replace the matches with a made-up season. A number repeats one |
-| `map` | draw the map |
+| `map`, `rankings` | draw the map, or see what everyone is worth |
 | `name Mr Nobody` | name the friend |
-| `rankings` | see what everyone is worth |
 | `route Ada, Mr Nobody` | draw a head-to-head route |
 | `news`, `news 3` or `news all` | hear who overtook whom in the last five matches, in one, or in all |
-| `draft` | pick tomorrow's sides. Then type a name for each pick, or `cancel` |
-| `fixture`, `cancel` | see the sides that were picked, or drop them |
-| `score 3-1` or `score 3-1 without Ada, Ben` | record the fixture's real score, yours first, leaving out anyone who was away |
-| `matches`, `remove 3`, `clear`, `undo` | list and correct the results |
+| `draft`, `fixture`, `score 3-1` | pick sides, see them, and record their real score |
+| `cancel` | give up a draft, or else drop the fixture |
+| `matches`, `remove 3`, `clear` | list the results, or strike out one or all of them |
 | `rename Bne, Ben` | mend a child's name in every match and the fixture |
+| `undo` | take back the whole of the last change |
 | `help`, `quit` | see the commands, or leave |
-
-A child is *known* while they are in a match on record. After the first match, the reply to a result
-lists any names that weren't known, so that you can `undo` a slip such as `Bne`. A new name that is
-just known names in a row is refused as a missed comma. So once Mary and Jane are known, a new Mary
-Jane has to be written Mary-Jane.
-
-`news` retells the past as it's now understood. A later match can change what an earlier one meant,
-so it may not announce an overtaking that the rankings showed at the time.
 
 Lines are colored on a terminal unless `NO_COLOR` is set, and `--color on` or `--color off`
 overrides that. `--seed 1` repeats the same luck.
 
-## Renaming a child
-If it's too late to `undo` a slip, `rename Bne, Ben` puts the second name, spelled as you type it,
-wherever the first is in the matches and the fixture. The two are listed as in a result, and the
-first ignores case, so `rename ben Ben` mends a capital. If the second is another known child's, the
-two lines are joined, and the reply says so. One `undo` takes all of it back.
+## Keep a season in a book
+Nothing is saved unless you start with a book, as in `tmp/main --book term.txt`. Every change is
+then saved before its reply, but an unfinished draft and the `undo` history aren't. `season` is
+refused while the book has matches. **`clear` empties the book too, and no copy is kept.**
 
-Two children who are in the same match, or both in the fixture, can't be joined. A child can't take
-the friend's name, and the friend is renamed with `name`. Nobody can be renamed during a draft.
-
-## The fixture
-A finished draft's sides become the fixture, without the friend, unless that leaves a side with no
-child. The imagined score isn't recorded. `score` records the real one, just as if you had typed the
-result, and drops the fixture. `cancel`, `clear` and `season` drop it too, and a later draft replaces
-it. One `undo` takes back the whole of any of those.
-
-## The book
-With `--book term.txt`, every change is saved before its reply, including `undo`. An unfinished
-draft isn't saved, and nor is what `undo` could take back. A missing book is made at the first
-change, but its folder has to be there. While the book has matches, `season` is refused, so to try
-one, start without `--book`.
-
-**`clear` empties the book too, and no copy is kept.** Once you quit, its matches are gone for good.
-The reply says so if there were any.
-
-You can edit the book by hand:
+You can edit the book by hand. Its matches are in order, its other two lines are optional, and
+spaces don't separate its names. A bad line stops the program, which tells you the line's number.
 
     friend Mr Nobody
     match Ada, Ben 3-1 Cy, Dev
     fixture Ada, Cy vs Ben, Dev
 
-- Matches are in order. `friend` and `fixture` are optional, and come anywhere, once at most.
-- Spaces don't separate names here, so `match Mary Jane 1-0 Big Sam` has two children.
-- In a match, a name that ends like a score needs a comma after it, as in `match Agent 47, 3-1 Ben`.
-  A name whose first word is a small `v` needs `vs` before it if it comes straight after the score.
-- A line can end with LF, CR LF or CR, in any mixture, and blank lines are fine. The next save
-  writes LF, and drops the blank lines. Any other line break between a line's words, such as a form
-  feed or U+2028, makes that line bad.
-- A book that can't be read, or has a bad line, stops the program with exit status 2, the reason
-  and any line's number. The book is untouched.
+A change is refused if it can't be saved, or if an editor or a second window has changed the book.
+Then quit and open it again. An editor's change that lands in the very instant of a save can be
+lost. A save replaces the file, so a hard link to the book keeps the old season.
 
-A change is refused if it can't be saved, or if an editor or a second window has changed the book
-since this one last read or saved it. Then quit and open it again. Two windows take turns to save,
-but an editor doesn't, so an edit that lands in the very instant of a save can be lost.
+## Mend a slip
+A child is *known* while they are in a match on record. After the first match, the reply to a result
+lists any names that weren't known. Most slips aren't refused, so check the reply, and `undo` it.
 
-A save replaces the file. So if the book has a hard link, its other name keeps the old season.
+If it's too late for that, type `rename Bne, Ben`. If Ben is known too, their lines are joined. Two
+children who are in the same match, or both in the fixture, can't be joined.
+
+A new name that is just known names in a row is refused as a missed comma. So once Mary and Jane are
+known, a new Mary Jane has to be written Mary-Jane.
 
 ## How it finds the friend
 Each child is worth some goals, and a side should win by the difference between the two totals.
 The ratings are a least-squares fit to the real margins, pulled toward 1.0 each. An upset is a win
 or a draw by the side that should have lost, two goals or more from the prediction. The friend has
-one strength, and joins the underdogs wherever that helps. The children are then rated again
-without the friend's goals, and so on until an answer repeats.
+one strength for the whole season, and joins the underdogs wherever that helps. The children are
+then rated again without the friend's goals, and so on until an answer repeats.
 
-Usually it has then settled. But ratings are rounded to tenths, and in about one season in a hundred
-that sends it around in a circle: the ratings for a friend worth 4.3 call for one worth 4.4, and the
-other way about. The printed friend is still the best for the printed ratings, but a rating can be
-about 0.1 from the fit for that friend.
+One case is simpler. If the only match was won or drawn by a side that was two or more children
+short, the friend played for that side. Every child is then worth 1.0, and the friend is worth the
+shortfall plus the margin.
 
-The friend has one strength for the whole season, and stays out of an upset of at most half of that.
-So one rout can take the friend out of smaller upsets, even other children's.
+The method has limits:
+- **Narrow giant-killings, narrow odd results and draws in rematches can be missed.**
+- The friend stays out of an upset of at most half the friend's strength. So one rout can take the
+  friend out of smaller upsets, even other children's.
+- A later match can change what an earlier one meant, even a lone giant-killing. `news` retells the
+  past as it's now understood, so it may miss an overtaking that the rankings showed at the time.
+- In about one season in a hundred, rounding keeps the answer from settling. A rating can then be
+  about 0.1 from the best fit for the printed friend.
 
-One case has a simpler rule. If just one match is on record, and a side that was two or more
-children short won or drew it, the friend played for that side. Every child is then worth 1.0, and
-the friend is worth the shortfall plus the margin: 6.0 when three beat six 3-0. **A second match can
-change this, and narrow giant-killings, narrow odd results and draws in rematches can be missed.**
-
-## How sure it is
 **The dotted line explains the upsets, but it isn't evidence that anyone played.** Luck makes upsets
-too, and the tool can't tell the difference. The tests measure this on 200 seasons of each kind:
+too, and the program can't tell the difference. The tests measure this on 200 seasons of each kind:
 
 | Seasons of 15 matches | Result |
 |-|-|
@@ -167,98 +160,70 @@ too, and the tool can't tell the difference. The tests measure this on 200 seaso
 "Realistic" is ten children shuffled into five a side, with Poisson goals: two a side on average,
 plus the favorites' lead.
 
-`season` does throw failures away. If the tool doesn't put the friend with the three smallest when
-they beat everyone, it draws another season, as it does for 30 of the numbers from 1 to 1,000. So
-the seasons that you see flatter the tool a little. It still isn't told the answer, and typing the
-same results gives the same map.
+`season` does throw failures away. If the friend isn't found with the three smallest when they beat
+everyone, it makes up another, as it does for 30 of the numbers from 1 to 1,000. So its seasons
+flatter the program a little, though the program is never told the answer.
 
-### Proved
-These rules hold whenever the program answers. Reading a typed line as the right command, names and
-score, deciding whether to refuse it, and the words of the reply are only tested. That the program
-never crashes or hangs isn't proved either.
+## What is proved
+These rules hold whenever the program answers. It isn't proved never to crash or hang.
 
-The friend, given the matches on record and the children's ratings:
-- The friend plays for at most one side in a match, only for underdogs who won or drew, and only
-  where that brings the predicted margin closer to the real one.
-- With those ratings, no other strength or choice of upsets to play in fits the scores better, as
-  measured by squared error.
+**The friend** plays for at most one side in a match, only for underdogs who won or drew, and only
+where that brings the prediction closer to the real margin. Given the children's ratings, no other
+strength or choice of upsets leaves less squared error. The rule for a lone giant-killing is proved
+too. Otherwise the ratings decide what counts as an upset, and they aren't proved to be good ones.
 
-When the only match is won or drawn by a side that was two or more children short, the friend is
-found on that side, with the worths given above. Otherwise the ratings decide which matches are
-upsets, and aren't proved to be good ones. So a result that surprises you may not count as an upset.
+**A map** is proved as it's laid out on a grid, before it's printed. It has one interchange for each
+match, in order, with each child on the side that was reported and the friend on the side that was
+found. So do the parts that a route or a draft shows. Each side is bunched by itself. Every line
+carries on from cell to cell, and a straight stretch is dotted just where it is the friend's. With
+up to 30 children and the friend, the width that is set aside for the track fits in 80 columns.
 
-The maps, as they are laid out on a grid of cells before being printed:
-- The season's map has one interchange for each match, in order. Each child is on the side that was
-  reported, and the dotted line is in just the matches, and on just the sides, that were found for
-  the friend. The same goes for the lines and matches that a route or a draft shows.
-- At an interchange each side is bunched by itself, nobody is on both, and other lines keep clear.
-- A line that leaves one cell carries on in the next, and each cell's character joins the same lines
-  as the cell does. A straight stretch is dotted just where it is the friend's.
-- With up to 30 children and the friend, the width that is set aside for the track fits in 80
-  columns with a footnote number, however the sides are split. That the track keeps to that width
-  is only tested.
+**A draft** starts with everyone who has played. The sides take turns, your pick joins your side,
+and each player is on one side or still waiting. The matches don't change meanwhile.
 
-The session:
-- A draft starts with everyone who has played. The sides take turns, your pick joins your side, and
-  each player is on one side or still waiting. The matches don't change meanwhile.
-- A line of input that is refused changes nothing, and no command but `quit` or `exit` ends the
-  session. Most slips that still read as a result aren't refused, so check the reply, and `undo` it.
-- After the first match, the reply to a result or to `score` has a second line, for new names,
-  exactly when one of its children is in no earlier match on record.
-- `score` adds one match at the end and drops the fixture. Everyone in that match was on that side
-  of the fixture, and nobody in it has the friend's name.
-- An accepted rename puts the second name just where the first was, in the matches and the fixture.
-  The other names, the sides, the scores and the order stay as they were.
+**The commands** keep these rules, once a line has been read:
+- A refused line changes nothing, and only `quit` or `exit` ends the session.
+- A result or `score` adds one match at the end, and nobody in it has the friend's name. After the
+  first match, the reply has a second line exactly when one of its children wasn't known.
+- `score` drops the fixture, and everyone in its match was on that side of the fixture.
+- A rename puts the second name just where the first was, and changes nothing else in the matches
+  or the fixture. One `undo` straight afterward gives back exactly what there was.
 - A rename never puts a child in a match or the fixture twice, or gives one the friend's name. The
   proof leaves out a fixture in which a child already has the friend's name.
-- `undo` straight after a rename gives back exactly the matches, friend and fixture from before it.
 
-The book:
-- A change to the matches, the friend or the fixture is kept only if saving it reported success. If
-  the save is refused, the session is as it was.
-- Nothing but a save writes a file.
-- The reply to `clear` has a second line, for its warning, exactly when a book loses matches.
+**With a book,** a change is kept only if saving it reported success, and nothing but a save writes
+a file. The reply to `clear` has its second line, the warning, exactly when a book loses matches.
 
-That `--book` turns saving on, and that a save really puts the season in the file, are only tested.
+Some rules are checked as the program runs instead. It would stop if a map had no column for a line,
+a draft listed a player twice or a sum overflowed, though no test has made it do so. Each made-up
+season is checked for the friend in its giant-killing before it's shown.
 
-### Checked as it runs
-The program would stop rather than go on if a map had no column for a line, if a draft listed a
-player twice, or if a sum overflowed. No test has made it do so.
+## What is only tested
+**Reading and replying.** Reading a line, deciding whether to refuse it and the words of each reply
+are only tested. The tests compare random conversations with plain models of new names, missed
+commas, renames and `undo`. They also cover `remove` and `clear`, routes, rankings and news.
 
-Each made-up season is checked for the friend in its giant-killing before it's shown. The tests also
-follow the printed dotted line there, for the numbers from 1 to 1,000.
+**The ratings.** The tests compare them with a slower solver. Fitting them and the friend together
+is a search, which can miss the best pair. Of 1,000 random seasons, at least 990 settle exactly.
+When two equal sides keep meeting and one result goes the other way, the friend is found in just
+that match. That is tested only for seasons of just those matches, usually won by three or more.
 
-### Only tested
-- Turning the grid into text, with its frames, badges, labels and footnotes, and that each line is
-  there once, from its name to the end. The tests follow the printed characters, without color, for
-  classes of 2 to 40 and for 200 matches of a class of 30.
-- That the printed track of a map, a route or a draft fits in 80 columns for up to 30 children, with
-  no request for a wider window, and that names of up to 16 columns stay beside it where there is
-  room. Footnotes under a map can be wider.
-- That the label at the top of a line gives its badge, even if the name has brackets.
-- That the printed worths and captions are the figures that were used. The tests check the friend's
-  rules again from just the typed results and the printed map.
-- The ratings, against a slower solver.
-- Fitting the ratings and the friend together, which is a search and can miss the best pair. Of
-  1,000 drawn seasons, at least 990 settle exactly, and in the rest no rating is more than 0.1 out.
-- That when two sides of equal size keep meeting, and just one result goes the other way, the friend
-  is in that match and no other. The tests cover seasons of just those matches, with usual wins by
-  three goals or more. With closer ones, or a rout elsewhere, the friend may not be found in it.
-- That a reply's second line lists the new names, in the order typed, and that a missed comma is
-  refused. The tests compare drawn conversations with a plain reading of both rules.
-- Keeping the list of results through `remove`, `clear` and `undo`, finding a player by name, and
-  that a draft goes on until nobody is waiting.
-- That the fixture has the draft's sides in the order picked, that just the absentees are left out,
-  and that a scored fixture gives the same map as typing the result.
-- Reading a rename's two names, which renames are refused, and the reply. The tests compare drawn
-  renames with a plain reading of the rules, and the map and rankings with those for the right
-  names all along.
-- That a book reads back as the same matches, friend and fixture. The tests try awkward names in
-  drawn conversations and in hand-written books, and 400 matches in a real file.
-- That every match line of a book that opens is on record, whatever its line endings.
-- That no command that a reply tells you to type, other than `undo`, takes a match out of the book.
-- That a kill or a power cut at any step of a save leaves the book whole, and that a failing disk, an
-  edit or a second window gets a true reply. These use a simulated disk. If only a save's last sync
-  fails, the change counts as saved, though a power cut could still take it back.
-- Reading results, which matches a route calls at, its tallies, the rankings, the announcements, the
-  captain, and that no input crashes the session.
+**The printed map.** The tests follow each line through the printed characters, without color, for
+classes of 2 to 40 and for 200 matches of a class of 30. They check its labels, badges and captions,
+and work out the friend again from the printed worths. They check that the track fits in 80 columns
+for up to 30 children, though a footnote can be wider.
+
+**Tomorrow's match.** The tests check the captain's choices, that a draft goes on until nobody is
+waiting, that the fixture has its sides, and that `score` leaves out just the absentees.
+
+**The book.** The tests check that `--book` really saves, that a book reads back the same whatever
+its names and line endings, and that no advice in a reply, other than `undo`, loses a match. On a
+simulated disk, a kill or a power cut leaves the book whole, and a failing disk, an edit or a second
+window gets a true reply. If only a save's last sync fails, the change counts as saved, though a
+power cut could still take it back.
+
+## For programmers
+Start at src/session.stet, which sends each line to a command in src/commands. A module's tests are
+in the .tests file of the same name, and the tests' shared helpers are in src/helpers. NOTES.md has
+the finer rules. To check a change, run `stet prove --thorough`, and then
+`stet test --thorough --scripts`.
